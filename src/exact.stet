@@ -1,0 +1,56 @@
+// Binary numbers that are held exactly, with no format's limit on their range.
+
+// The number mantissa × 2^exponent.
+pub data Exact { mantissa: i128, exponent: Int }
+
+pub const zero = Exact { mantissa: 0, exponent: 0 }
+
+// How many bits of two numbers `align` keeps side by side. It's well above the 106 of a product,
+// and leaves an i128 room for a carry and a sign.
+const window_bits = 124
+
+// The sum of two numbers, as head + tail. The tail is the bits of the smaller number that lie below
+// the window, so it's less than one unit of the head.
+pub data Aligned { head: Exact, tail: Exact }
+
+pub fn bit_width(magnitude: i128) -> Int {
+  high = u64.wrap(magnitude >> 64)
+  if high != 0 { 64 + high.bit_width() } else { u64.wrap(magnitude).bit_width() }
+}
+
+// Returns the exponent of the lowest power of two that's above the number's magnitude.
+pub fn Exact.top(self) -> Int { @exponent + bit_width(@mantissa.abs()) }
+
+pub fn Exact.times(self, other: Exact) -> Exact {
+  Exact { mantissa: @mantissa * other.mantissa, exponent: @exponent + other.exponent }
+}
+
+// Cuts the number into a count of units of 2^unit and what's left. Both have the number's sign.
+fn Exact.cut(self, unit: Int) -> (i128, Exact) {
+  if @exponent >= unit { return (@mantissa << (@exponent - unit), zero) }
+  shift = unit - @exponent
+  if shift >= 127 { return (0, self) }
+
+  magnitude = @mantissa.abs() >> shift
+  units = if @mantissa < 0 { -magnitude } else { magnitude }
+  (units, Exact { mantissa: @mantissa - (units << shift), exponent: @exponent })
+}
+
+// Adds two numbers with no loss, however far apart their exponents are.
+pub fn align(x: Exact, y: Exact) -> Aligned {
+  if x.mantissa == 0 { return Aligned { head: y, tail: zero } }
+  if y.mantissa == 0 { return Aligned { head: x, tail: zero } }
+
+  (large, small) = if x.top() >= y.top() { (x, y) } else { (y, x) }
+  unit = min(large.exponent, max(small.exponent, large.top() - window_bits))
+  (small_units, tail) = small.cut(unit)
+  mantissa = (large.mantissa << (large.exponent - unit)) + small_units
+  Aligned { head: Exact { mantissa, exponent: unit }, tail }
+}
+
+// Returns the head, moved to the odd number next to the true sum if there's a tail. Rounding that
+// to at least two fewer bits gives the same answer as rounding the true sum.
+pub fn Aligned.rounded_to_odd(self) -> Exact {
+  nudge = if @head.mantissa & 1 == 0 { @tail.mantissa.sign() } else { 0 }
+  Exact { mantissa: @head.mantissa + nudge, exponent: @head.exponent }
+}

@@ -1,0 +1,122 @@
+// IEEE 754 addition, multiplication and fused multiply-add, built from integers. Each rounds to the
+// nearest float, with ties to even, and also returns exactly what its rounding lost.
+import ./exact { Aligned, Exact }
+
+// `unit_exponent` is the exponent of the smallest subnormal number, and `digits` is how many
+// decimal digits it takes to tell any two floats apart.
+pub table Format | width: Int | fraction_bits: Int | unit_exponent: Int | digits: Int {
+  f32            | 32         | 23                 | -149               | 9
+  f64            | 64         | 52                 | -1074              | 17
+}
+
+// A float's bits, in a format that's kept elsewhere. An f32 uses the low half.
+pub data Float { bits: u64 }
+
+pub const zero = Float { bits: 0 }
+
+// What an operation returned, and its error: the exact answer minus the result. The error of an
+// infinity or a NaN isn't a number, and is given as zero.
+pub data Rounded { result: Float, error: Aligned }
+
+const no_error = Aligned { head: exact.zero, tail: exact.zero }
+
+fn Format.sign_bit(self) -> u64 { u64(1) << (@width - 1) }
+
+// Returns the leading 1 that a normal number doesn't store, which is also the step between
+// exponents.
+fn Format.hidden_bit(self) -> u64 { u64(1) << @fraction_bits }
+
+pub fn Format.infinity(self) -> Float { Float { bits: @sign_bit() - @hidden_bit() } }
+
+pub fn Format.nan(self) -> Float { Float { bits: @infinity().bits + @hidden_bit() / 2 } }
+
+pub fn Format.magnitude_bits(self, x: Float) -> u64 { x.bits & (@sign_bit() - 1) }
+
+pub fn Format.is_negative(self, x: Float) -> Bool { x.bits & @sign_bit() != 0 }
+
+pub fn Format.is_finite(self, x: Float) -> Bool { @magnitude_bits(x) < @infinity().bits }
+
+pub fn Format.is_nan(self, x: Float) -> Bool { @magnitude_bits(x) > @infinity().bits }
+
+pub fn Format.with_sign(self, x: Float, is_negative: Bool) -> Float {
+  Float { bits: @magnitude_bits(x) | (if is_negative { @sign_bit() } else { 0 }) }
+}
+
+// Returns the number that a finite float stands for.
+pub fn Format.unpack(self, x: Float) -> Exact {
+  bits = Int(@magnitude_bits(x))
+
+  // Subnormal numbers have the same unit as the lowest normal ones, and no hidden bit.
+  scale = max((bits >> @fraction_bits) - 1, 0)
+  magnitude = bits - (scale << @fraction_bits)
+  mantissa = if @is_negative(x) { -magnitude } else { magnitude }
+  Exact { mantissa, exponent: @unit_exponent + scale }
+}
+
+// Returns the float of magnitude × 2^unit, or infinity. The magnitude has its hidden bit, unless
+// the unit is the lowest. That bit is added to the exponent, and so is a carry out of the rounding.
+fn Format.pack(self, is_negative: Bool, magnitude: i128, unit: Int) -> Float {
+  bits = (i128(unit - @unit_exponent) << @fraction_bits) + magnitude
+  @with_sign(Float { bits: u64(min(bits, i128(@infinity().bits))) }, is_negative)
+}
+
+// Returns the nearest float, and the error in units of 2^x.exponent.
+pub fn Format.round(self, x: Exact) -> (Float, i128) {
+  if x.mantissa == 0 { return (zero, 0) }
+
+  unit = max(x.top() - @fraction_bits - 1, @unit_exponent)
+  (kept, lost) = shift_to_nearest(x.mantissa.abs(), unit - x.exponent)
+  (@pack(x.mantissa < 0, kept, unit), if x.mantissa < 0 { -lost } else { lost })
+}
+
+// Divides by 2^shift with ties to even, and returns the quotient and the remainder.
+fn shift_to_nearest(magnitude: i128, shift: Int) -> (i128, i128) {
+  require 0 <= magnitude < i128(1) << 126
+
+  if shift <= 0 { return (magnitude << -shift, 0) }
+  if shift >= 127 { return (0, magnitude) }
+
+  one = i128(1) << shift
+  kept = magnitude >> shift
+  rest = magnitude - (kept << shift)
+  if 2 * rest + (kept & 1) > one { (kept + 1, rest - one) } else { (kept, rest) }
+}
+
+// Rounds x + y. If that's exactly zero, IEEE 754 takes its sign from the operands' signs.
+fn Format.round_sum(self, x: Exact, y: Exact, is_zero_negative: Bool) -> Rounded {
+  sum = exact.align(x, y)
+  odd = sum.rounded_to_odd()
+  if odd.mantissa == 0 {
+    return Rounded { result: @with_sign(zero, is_zero_negative), error: no_error }
+  }
+
+  (result, lost) = @round(odd)
+  if not @is_finite(result) { return Rounded { result, error: no_error } }
+
+  head = Exact { mantissa: lost + (sum.head.mantissa - odd.mantissa), exponent: odd.exponent }
+  Rounded { result, error: Aligned { head, tail: sum.tail } }
+}
+
+pub fn Format.add(self, x: Float, y: Float) -> Rounded {
+  if @is_finite(x) and @is_finite(y) {
+    return @round_sum(@unpack(x), @unpack(y), @is_negative(x) and @is_negative(y))
+  }
+
+  result = if @is_finite(x) { y } else if @is_finite(y) or x == y { x } else { @nan() }
+  Rounded { result, error: no_error }
+}
+
+pub fn Format.multiply(self, a: Float, b: Float) -> Rounded {
+  require @is_finite(a), @is_finite(b)
+
+  @round_sum(@unpack(a).times(@unpack(b)), exact.zero, @is_negative(a) != @is_negative(b))
+}
+
+// Returns a × b + total, rounded once.
+pub fn Format.multiply_add(self, a: Float, b: Float, total: Float) -> Rounded {
+  require @is_finite(a), @is_finite(b)
+
+  if not @is_finite(total) { return Rounded { result: total, error: no_error } }
+  is_zero_negative = @is_negative(total) and @is_negative(a) != @is_negative(b)
+  @round_sum(@unpack(a).times(@unpack(b)), @unpack(total), is_zero_negative)
+}
