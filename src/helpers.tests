@@ -3,6 +3,7 @@ import big
 import random
 import ./exact { Exact }
 import ./float { Float, Format }
+import ./terms { Terms }
 
 pub fn to_hardware(format: Format, x: Float) -> F64 {
   if format == :f32 { F32.from_bits(u32(x.bits)) } else { F64.from_bits(x.bits) }
@@ -85,4 +86,10 @@ pub fn edge_floats(format: Format) -> List<Float> {
     largest - normal,
     largest,
   ].flat_map(bits => [Float { bits }, Float { bits: bits | u64(1) << (format.width - 1) }])
+}
+
+pub fn terms_of(format: Format, text: Str) -> Terms {
+  var terms = Terms(format)
+  for line in text.lines() { terms.add_line(line) }
+  terms
 }

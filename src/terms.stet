@@ -1,0 +1,67 @@
+// The calculation's inputs: a line with one number for each term of a sum, or with two factors for
+// each term of a dot product.
+import ./exact { Exact }
+import ./float { Float, Format }
+import ./number
+
+pub data Factors { left: Float, right: Float }
+
+// `addends` has what an unfused machine adds for each term: the number, or the rounded product.
+// `factors` is empty in a plain sum.
+pub type Terms {
+  pub readonly format: Format,
+  pub readonly addends: List<Float> = [],
+  pub readonly factors: List<Factors> = [],
+}
+
+pub type BadLine =
+  | not_text
+  | too_many_numbers
+  | mixed_counts
+  | bad_number(word: Text, problem: number.Problem)
+
+BadLine is Shown {
+  fn text(self) -> Text {
+    match self {
+      :not_text => "it isn't text"
+      :too_many_numbers => "expected one term, or two factors"
+      :mixed_counts => "every line needs as many numbers as the first"
+      :bad_number(word, problem) => "\"{word}\" {problem.message}"
+    }
+  }
+}
+
+pub fn Terms.new(format: Format) -> Terms { Terms { format } }
+
+pub fn Terms.count(self) -> Size { @addends.size }
+
+pub fn Terms.is_dot_product(self) -> Bool { not @factors.is_empty() }
+
+// Returns a term's value before any rounding.
+pub fn Terms.exact(self, index: Int) -> Exact {
+  if not @is_dot_product() { return @format.unpack(@addends[index]) }
+  @format.unpack(@factors[index].left).times(@format.unpack(@factors[index].right))
+}
+
+pub fn Terms.add_line(edit self, line: [u8]) {
+  (before_comment, _) = line.cut('#')
+  text = before_comment.utf8() else fail BadLine.not_text
+  var words = text.words()
+  first = words.next() else return
+  second = words.next()
+  if words.next() is not none { fail BadLine.too_many_numbers }
+  if @count() > 0 and @is_dot_product() != (second is not none) { fail BadLine.mixed_counts }
+
+  left = read(@format, first)
+  if second is some(word) {
+    right = read(@format, word)
+    @factors.push(Factors { left, right })
+    @addends.push(@format.multiply(left, right).result)
+  } else {
+    @addends.push(left)
+  }
+}
+
+fn read(format: Format, word: Str) -> Float {
+  number.read_input(format, word) catch problem { fail BadLine.bad_number(word, problem) }
+}
