@@ -93,3 +93,21 @@ pub fn terms_of(format: Format, text: Str) -> Terms {
   for line in text.lines() { terms.add_line(line) }
   terms
 }
+
+// Returns terms of mixed signs and sizes. Some seeds put them near overflow or underflow.
+pub fn awkward_terms(format: Format, seed: u32, count: Size, is_dot_product: Bool) -> Terms {
+  var rng = random.new(seed), terms = Terms(format)
+  largest = if format == :f32 { 127 } else { 1023 }
+  exponent = [0, 0, 0, -largest, largest - 4][rng.below(5)]
+  spread = [0, 3, 30, 120][rng.below(4)]
+  for _ in 0..count {
+    var line = awkward_float(format, edit rng, exponent, spread).bits.hex(format.width / 4)
+    if is_dot_product {
+      line += " 0x" + awkward_float(format, edit rng, 0, spread).bits.hex(format.width / 4)
+    }
+
+    terms.add_line("0x{line}")
+  }
+
+  terms
+}

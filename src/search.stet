@@ -1,0 +1,81 @@
+// Replays every scheme, and finds the ones that give a reported result.
+import parallel
+import ./float { Float, Format }
+import ./replay { Machine }
+import ./scheme { Scheme }
+import ./terms { Terms }
+
+pub data Trial { scheme: Scheme, result: Float }
+
+// What the trials say about one result. No case names a cause: even a lone match may be luck.
+pub type Finding = unmatched(nearest: Trial) | lone(Trial) | ambiguous(List<Trial>)
+
+// A machine that only works out results.
+type Calculator { terms: read Terms, is_fused: Bool }
+
+Calculator is Machine {
+  fn zero(self) -> Float { float.zero }
+
+  fn add_term(edit self, sum: Float, index: Int) -> Float {
+    if not @is_fused { return @terms.format.add(sum, @terms.addends[index]).result }
+    factors = @terms.factors[index]
+    @terms.format.multiply_add(factors.left, factors.right, sum).result
+  }
+
+  fn add(edit self, left: Float, right: Float) -> Float { @terms.format.add(left, right).result }
+}
+
+pub fn result_of(terms: Terms, scheme: Scheme) -> Float {
+  var calculator = Calculator { terms, is_fused: scheme.is_fused }
+  replay.run(edit calculator, scheme, terms.count())
+}
+
+pub fn try_all(terms: Terms, schemes: [Scheme]) -> List<Trial> {
+  parallel.map(schemes, scheme => Trial { scheme, result: result_of(terms, scheme) })
+}
+
+pub spec fn listed(finding: Finding) -> [Trial] {
+  match finding {
+    :unmatched(_) => []
+    :lone(trial) => [trial]
+    :ambiguous(trials) => trials
+  }
+}
+
+// A NaN never matches, since its bits depend on the processor and not on the order of the sum.
+pub fn find(format: Format, trials: [Trial], reported: Float) -> Finding {
+  require not trials.is_empty()
+
+  // A scheme is listed only when every bit agrees, and none that agrees is left out.
+  claim every trial in listed(result) { trial.result.bits == reported.bits and trials.has(trial) }
+  claim if not format.is_nan(reported) {
+    listed(result) == trials.filter(trial => trial.result.bits == reported.bits)
+  }
+
+  // If several schemes match, none is singled out.
+  claim (result is :ambiguous(_)) == (listed(result).size > 1)
+
+  matches = if format.is_nan(reported) {
+    []
+  } else {
+    trials.filter(trial => trial.result == reported)
+  }
+
+  if matches.size > 1 { return :ambiguous(matches) }
+  if matches.size == 1 { return :lone(matches[0]) }
+
+  nearest = trials.min_by(trial => steps_apart(format, trial.result, reported))
+  :unmatched(nearest else panic("there's at least one trial"))
+}
+
+// Returns how many steps from one float to the next lead from x to y. Both zeros count as one
+// float, and every NaN as one that's beyond infinity.
+pub fn steps_apart(format: Format, x: Float, y: Float) -> i128 {
+  (position(format, x) - position(format, y)).abs()
+}
+
+fn position(format: Format, x: Float) -> i128 {
+  if format.is_nan(x) { return format.nan().bits }
+  magnitude = i128(format.magnitude_bits(x))
+  if format.is_negative(x) { -magnitude } else { magnitude }
+}
