@@ -1,0 +1,103 @@
+// Writes what was found.
+import big
+import unicode { Align }
+import ./float { Float, Format }
+import ./number { Reported }
+import ./audit
+import ./search { Finding, Trial }
+import ./show
+import ./terms { Terms }
+import ./total
+
+const page_width = 100
+
+// Errors are shown to this many digits, and the exact total to this many more than a float has.
+const error_digits = 4
+
+pub data Question { terms: Terms, a: Reported, b: Reported }
+
+pub fn write(question: Question, trials: [Trial]) -> Text {
+  Question { terms, a, b } = question
+  kind = if terms.is_dot_product() { "dot product" } else { "sum" }
+  var out = "A {kind} of {terms.count().with_noun("term", "terms")} in {terms.format.name}, "
+  out.add("replayed under {trials.size.with_commas()} schemes.\n\n")
+
+  exact_total = audit.exact_total(terms)
+  out.add(overview(terms.format, a.value, b.value, exact_total))
+  out.add(digits_warning(terms.format, "A", a) + digits_warning(terms.format, "B", b))
+
+  results = if a.value == b.value { [("A and B", a)].list() } else { [("A", a), ("B", b)].list() }
+  for (label, reported) in results {
+    finding = search.find(terms.format, trials, reported.value)
+    out.add("\n{label}: {verdict(terms.format, finding, reported.value)}")
+  }
+
+  out
+}
+
+fn overview(format: Format, a: Float, b: Float, exact_total: big.Integer) -> Text {
+  var rows: List<List<Text>> = [["", "value", "bits", "exact total - value"]]
+  for (label, x) in [("A", a), ("B", b)] {
+    shortfall = if format.is_finite(x) { signed(exact_total.sub(grains(format, x))) } else { "" }
+    rows.push([
+      label,
+      show.number(format, x),
+      if format.is_nan(x) { "" } else { show.bits(format, x) },
+      shortfall,
+    ])
+  }
+
+  rows.push(["exact total", show.amount(exact_total, format.digits + error_digits)])
+  indented_table(rows, []) + "\nA and B {difference(format, a, b)}.\n"
+}
+
+fn difference(format: Format, a: Float, b: Float) -> Text {
+  if format.is_nan(a) or format.is_nan(b) { return "can't be compared, because of a NaN" }
+  if a == b { return "have the same bits" }
+  if not format.is_finite(a) or not format.is_finite(b) { return "differ by an infinity" }
+
+  steps = search.steps_apart(format, a, b)
+  if steps == 0 { return "differ only in the sign of zero" }
+  "are {steps.text().with_commas()} {if steps == 1 { "ulp" } else { "ulps" }} apart"
+}
+
+fn digits_warning(format: Format, label: Str, reported: Reported) -> Text {
+  count = reported.few_digits else return ""
+  "{label} has only {count} of {format.digits} digits. If printing cut it short, "
+    + "these aren't the machine's bits.\n"
+}
+
+fn verdict(format: Format, finding: Finding, reported: Float) -> Text {
+  match finding {
+    :ambiguous(trials) => {
+      "{trials.size.with_commas()} schemes match bit for bit. Any of them could have given it, "
+        + "so none is the certain cause.\n{name_columns(trials)}"
+    }
+    :lone(trial) => {
+      "1 scheme matches bit for bit. One that wasn't tried might match too.\n"
+        + name_columns([trial])
+    }
+    :unmatched(_) => if format.is_nan(reported) {
+      "no scheme matches, since a NaN's bits say nothing about the order of a sum.\n"
+    } else {
+      "no scheme matches. Check that the inputs are exactly the machine's, and try its own\n"
+        + "--lanes and --threads. Threads that add their totals as they finish aren't replayed.\n"
+    }
+  }
+}
+
+fn name_columns(trials: [Trial]) -> Text {
+  names = trials.map(trial => trial.scheme.name())
+  widest = names.map(name => name.size).max() else return ""
+  indented_table(names.chunks(max(page_width / (widest + 2), 1)).map(row => row.list()), [])
+}
+
+fn indented_table(rows: [List<Text>], alignments: [Align]) -> Text {
+  unicode.format_table(rows, alignments).lines().map(line => "  {line.trim_end()}\n").join("")
+}
+
+fn grains(format: Format, x: Float) -> big.Integer { total.grains_of(format.unpack(x)) }
+
+fn signed(amount: big.Integer) -> Text {
+  (if amount.sign() > 0 { "+" } else { "" }) + show.amount(amount, error_digits)
+}
