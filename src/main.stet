@@ -24,6 +24,8 @@ data Options {
   format: Format = :f64,  // the type that they calculated in
   lanes: List<Count>,     // try N lanes in place of the usual counts
   threads: List<Count>,   // try N threads in place of the usual counts, with every order
+  top: Size = 5,          // show the N additions that lost the most
+  explain: List<Text>,    // also show what this scheme lost
 }
 
 Options is cli.Cli {
@@ -33,6 +35,9 @@ Options is cli.Cli {
   format as "--type",
   lanes as "--lanes N",
   threads as "--threads N"
+
+  top as "--top N"
+  explain as "--explain SCHEME"
 }
 
 type BadInput { message: Text }
@@ -62,10 +67,16 @@ fn read_terms(format: Format, file: cli.FileOrDash) -> Terms {
 fn answer(options: Options) -> Text {
   a = read_result(options.format, "A", options.a.text())
   b = read_result(options.format, "B", options.b.text())
-  question = Question { terms: read_terms(options.format, options.file), a, b }
+  question = Question { terms: read_terms(options.format, options.file), a, b, top: options.top }
   known = catalog.Known { lanes: options.lanes, threads: options.threads }
   trials = search.try_all(question.terms, catalog.schemes(question.terms, known))
-  report.write(question, trials)
+  asked_for = options.explain.map(name => {
+    trials.first_where(trial => trial.scheme.name() == name) else fail BadInput {
+      message: "--explain: \"{name}\" isn't one of the schemes that were tried",
+    }
+  })
+
+  report.write(question, trials, asked_for)
 }
 
 fn main() -> u8 {

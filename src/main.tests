@@ -32,6 +32,42 @@ test "a lone match isn't called the cause, and a near miss isn't a match" with s
   })
 }
 
+test "the additions that lost the most are shown for a match, and for a scheme that's asked for"
+    with scenarios {
+  with_tool(() => {
+    input = "1e17\n3\n1\n-1e17\n"
+    output = run_command("- 0 0 --top 1 --explain lanes2-halves-scalar", input: input).stdout
+    expect output.contains("\nA and B: ")
+    expect output.ends_with("""
+
+        Replay of sequential (the first match, only as an example)
+        It lost +4 against the exact total: +4 in 2 rounded additions.
+
+        lost most  by adding  to      which gave
+               +3  term 2     term 1  1e+17
+
+        Replay of lanes2-halves-scalar (as asked, which gives 0)
+        It lost +4 against the exact total: +4 in 2 rounded additions.
+
+        lost most  by adding  to      which gave
+               +3  term 4     term 2  -1e+17
+
+      """)
+  })
+}
+
+test "the nearest replay is marked as no match, and an overflow is located" with scenarios {
+  with_tool(() => {
+    expect run_command("tenths 1 1").stdout
+      .contains("Replay of sequential (not a match, but the nearest: 0.60000000000000009)")
+    expect run_command("- inf inf", input: "1\n1e308\n1e308").stdout.ends_with(
+      "It first overflowed in adding term 3 to terms 1-2, so its errors have no total.\n"
+    )
+    expect run_command("- inf inf --type f32", input: "1 1\n1e30 1e30").stdout
+      .ends_with("It first overflowed in the product of term 2, so its errors have no total.\n")
+  })
+}
+
 test "results that start with a minus sign, overflowed, or differ only in sign" with scenarios {
   with_tool(() => {
     expect run_command("tenths -inf -1e-5").stdout.contains("A and B differ by an infinity.")
@@ -51,6 +87,8 @@ test "bad input is refused, with its place" with scenarios {
       == refusal("result A: \"0.6000000000000001\" isn't a value of the type, so check --type")
     expect run_command(each("tenths 1", "tenths 1 2 --lanes 1", "tenths 1 2 --type f16")).exit_code
       == 2
+    expect run_command("tenths 1 2 --explain sequential+fma")
+      == refusal("--explain: \"sequential+fma\" isn't one of the schemes that were tried")
     expect run_command("--help").stdout.contains("usage")
   })
 }

@@ -3,7 +3,7 @@ import big
 import unicode { Align }
 import ./float { Float, Format }
 import ./number { Reported }
-import ./audit
+import ./audit { Audit, Overflow, Span }
 import ./search { Finding, Trial }
 import ./show
 import ./terms { Terms }
@@ -14,10 +14,12 @@ const page_width = 100
 // Errors are shown to this many digits, and the exact total to this many more than a float has.
 const error_digits = 4
 
-pub data Question { terms: Terms, a: Reported, b: Reported }
+// `top` is how many additions to show for each replay.
+pub data Question { terms: Terms, a: Reported, b: Reported, top: Size }
 
-pub fn write(question: Question, trials: [Trial]) -> Text {
-  Question { terms, a, b } = question
+// `asked_for` has the trials that the user wants explained, whether or not they match.
+pub fn write(question: Question, trials: [Trial], asked_for: [Trial]) -> Text {
+  Question { terms, a, b, top } = question
   kind = if terms.is_dot_product() { "dot product" } else { "sum" }
   var out = "A {kind} of {terms.count().with_noun("term", "terms")} in {terms.format.name}, "
   out.add("replayed under {trials.size.with_commas()} schemes.\n\n")
@@ -30,6 +32,21 @@ pub fn write(question: Question, trials: [Trial]) -> Text {
   for (label, reported) in results {
     finding = search.find(terms.format, trials, reported.value)
     out.add("\n{label}: {verdict(terms.format, finding, reported.value)}")
+
+    (example, reason) = example_of(terms.format, finding)
+    out.add(explanation(terms, example, reason, top, exact_total))
+  }
+
+  for trial in asked_for {
+    out.add(
+      explanation(
+        terms,
+        trial,
+        "as asked, which gives {show.number(terms.format, trial.result)}",
+        top,
+        exact_total,
+      )
+    )
   }
 
   out
@@ -84,6 +101,74 @@ fn verdict(format: Format, finding: Finding, reported: Float) -> Text {
         + "--lanes and --threads. Threads that add their totals as they finish aren't replayed.\n"
     }
   }
+}
+
+// Returns the replay whose errors are shown for a finding, and the words that say why.
+fn example_of(format: Format, finding: Finding) -> (Trial, Text) {
+  match finding {
+    :ambiguous(trials) => (trials[0], "the first match, only as an example")
+    :lone(trial) => (trial, "the one match")
+    :unmatched(nearest) =>
+      (nearest, "not a match, but the nearest: {show.number(format, nearest.result)}")
+  }
+}
+
+fn explanation(
+  terms: Terms,
+  trial: Trial,
+  reason: Str,
+  top: Size,
+  exact_total: big.Integer,
+) -> Text {
+  format = terms.format
+  record = audit.run(terms, trial.scheme, top)
+  if record.result != trial.result { panic("the search and the audit got different results") }
+
+  heading = "\n  Replay of {trial.scheme.name()} ({reason})\n"
+  if record.first_overflow is some(place) { return "{heading}  {overflow(place)}\n" }
+
+  lost = record.lost_in_additions.add(record.lost_in_products)
+  if grains(format, record.result).add(lost) != exact_total {
+    panic("a replay's result and errors don't add up to the exact total")
+  }
+
+  var out = "{heading}  It lost {signed(lost)} against the exact total: "
+  out.add("{signed(record.lost_in_additions)} in ")
+  out.add(record.rounded_additions.with_noun("rounded addition", "rounded additions"))
+  if terms.is_dot_product() and not trial.scheme.is_fused {
+    out.add(", {signed(record.lost_in_products)} in products")
+  }
+
+  "{out}.\n{loss_table(format, record)}"
+}
+
+fn overflow(place: Overflow) -> Text {
+  cause = match place {
+    :product(index) => "the product of term {index + 1}"
+    :addition(left, right) => "adding {span_text(right)} to {span_text(left)}"
+  }
+
+  "It first overflowed in {cause}, so its errors have no total."
+}
+
+fn loss_table(format: Format, record: Audit) -> Text {
+  if record.worst.is_empty() { return "" }
+
+  var rows: List<List<Text>> = [["lost most", "by adding", "to", "which gave"]]
+  for loss in record.worst {
+    lost = signed(total.grains_of(loss.lost))
+    rows.push([lost, span_text(loss.right), span_text(loss.left), show.number(format, loss.result)])
+  }
+
+  "\n" + indented_table(rows, [:right])
+}
+
+fn span_text(span: Span) -> Text {
+  if span.count == 0 { return "zero" }
+  if span.count == 1 { return "term {span.first + 1}" }
+
+  range = "terms {span.first + 1}-{span.last + 1}"
+  if span.count == span.last - span.first + 1 { range } else { "{span.count} of {range}" }
 }
 
 fn name_columns(trials: [Trial]) -> Text {
