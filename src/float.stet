@@ -120,3 +120,57 @@ pub fn Format.multiply_add(self, a: Float, b: Float, total: Float) -> Rounded {
   is_zero_negative = @is_negative(total) and @is_negative(a) != @is_negative(b)
   @round_sum(@unpack(a).times(@unpack(b)), @unpack(total), is_zero_negative)
 }
+
+// The same as `add(total, x).result`, but several times faster in a long sum.
+pub inline fn Format.quick_add(self, total: Float, x: Float) -> Float {
+  tested claim result == @add(total, x).result
+
+  field = @exponent_field(total)
+  x_field = @exponent_field(x)
+  shift = field - x_field
+  if x_field > 0 and 0 < shift < 63 and @is_finite(total) {
+    magnitude = Int(x.bits & (@hidden_bit() - 1) | @hidden_bit())
+    mantissa = negated_if(@is_negative(total) != @is_negative(x), magnitude)
+    whole = mantissa >> shift
+    if @moved(total, whole, u64.wrap(mantissa) <<% (64 - shift)) is some(sum) { return sum }
+  }
+
+  @add(total, x).result
+}
+
+// The same as `multiply_add(a, b, total).result`, but several times faster in a long sum.
+pub inline fn Format.quick_multiply_add(self, a: Float, b: Float, total: Float) -> Float {
+  require @is_finite(a), @is_finite(b)
+  tested claim result == @multiply_add(a, b, total).result
+
+  a_field = @exponent_field(a)
+  b_field = @exponent_field(b)
+  if a_field > 0 and b_field > 0 and @exponent_field(total) > 0 and @is_finite(total) {
+    // The product's top 62 bits, the last of which is set if any below them are.
+    left = (a.bits <<% (63 - @fraction_bits)) | (u64(1) << 63)
+    right = (b.bits & (@hidden_bit() - 1) | @hidden_bit()) <<% (61 - @fraction_bits)
+    magnitude = Int(left.mul_high(right) | u64(left *% right != 0))
+    shift = @exponent_field(total) - a_field - b_field + 61 - 2 * @fraction_bits - @unit_exponent
+    if 1 < shift < 63 {
+      is_opposed = @is_negative(Float { bits: a.bits ^ b.bits ^ total.bits })
+      mantissa = negated_if(is_opposed, magnitude)
+      rest = u64.wrap(mantissa) <<% (64 - shift)
+      if @moved(total, mantissa >> shift, rest) is some(sum) { return sum }
+    }
+  }
+
+  @multiply_add(a, b, total).result
+}
+
+inline fn Format.exponent_field(self, x: Float) -> Int { Int(@magnitude_bits(x) >> @fraction_bits) }
+
+// Signs are as good as random, so this avoids a branch.
+inline fn negated_if(is_negated: Bool, n: Int) -> Int { (n ^ -Int(is_negated)) +% Int(is_negated) }
+
+// Between two powers of two, floats are evenly spaced and their bits count up. So this adds
+// whole + fraction / 2^64 ulps straight to the bits, or returns none if the exponent would change.
+inline fn Format.moved(self, total: Float, whole: Int, fraction: u64) -> Float? {
+  bits = total.bits +% u64.wrap(whole)
+  if (bits ^ total.bits) >= @hidden_bit() { return none }
+  Float { bits: bits +% u64((fraction | (bits & 1)) > (u64(1) << 63)) }
+}

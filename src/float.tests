@@ -12,6 +12,7 @@ fn is_balanced(format: Format, rounded: Rounded, answer: big.Integer) -> Bool {
 fn check_operations(format: Format, a: Float, b: Float, c: Float) {
   sum = format.add(a, c)
   expect sum.result == helpers.hardware_add(format, a, c)
+  expect format.quick_add(a, c) == sum.result and format.quick_add(c, a) == sum.result
   expect is_balanced(format, sum, float_units(format, a).add(float_units(format, c)))
 
   product = format.multiply(a, b)
@@ -20,6 +21,7 @@ fn check_operations(format: Format, a: Float, b: Float, c: Float) {
 
   fused = format.multiply_add(a, b, c)
   expect fused.result == helpers.hardware_multiply_add(format, a, b, c)
+  expect format.quick_multiply_add(a, b, c) == fused.result
   expect is_balanced(format, fused, product_units(format, a, b).add(float_units(format, c)))
 }
 
@@ -62,8 +64,25 @@ test "infinities and NaN carry on as they do in hardware" {
   values = [F64.infinity(), -F64.infinity(), F64.nan(), -2.0].map(x => from_hardware(format, x))
   (x, y) = (each(values), each(values))
   expect format.add(x, y).result == helpers.hardware_add(format, x, y)
+  expect format.quick_add(x, y) == helpers.hardware_add(format, x, y)
 
   large = Float { bits: format.infinity().bits - 1 }
   expect format.multiply_add(large, large, x).result
     == helpers.hardware_multiply_add(format, large, large, x)
+}
+
+test "the quick operations, with a term at each distance below the total" (
+  format: Format,
+  seed: u32,
+) {
+  var rng = random.new(seed)
+  exponent = [0, format.unit_exponent + 70, -format.unit_exponent][rng.below(3)]
+  for distance in -2..70 {
+    total = awkward_float(format, edit rng, exponent, 0)
+    a = awkward_float(format, edit rng, exponent - distance, 0)
+    b = awkward_float(format, edit rng, 0, 1)
+    expect format.quick_add(total, a) == helpers.hardware_add(format, total, a)
+    expect format.quick_multiply_add(a, b, total)
+      == helpers.hardware_multiply_add(format, a, b, total)
+  }
 }

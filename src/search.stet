@@ -16,13 +16,21 @@ type Calculator { terms: read Terms, is_fused: Bool }
 Calculator is Machine {
   fn zero(self) -> Float { float.zero }
 
-  fn add_term(edit self, sum: Float, index: Int) -> Float {
-    if not @is_fused { return @terms.format.add(sum, @terms.addends[index]).result }
-    factors = @terms.factors[index]
-    @terms.format.multiply_add(factors.left, factors.right, sum).result
+  // Naming the format makes its masks and shifts constants in the hot loop.
+  inline fn add_term(edit self, sum: Float, index: Int) -> Float {
+    match @terms.format {
+      :f32 => @add_term_as(:f32, sum, index)
+      :f64 => @add_term_as(:f64, sum, index)
+    }
   }
 
   fn add(edit self, left: Float, right: Float) -> Float { @terms.format.add(left, right).result }
+}
+
+inline fn Calculator.add_term_as(self, format: Format, sum: Float, index: Int) -> Float {
+  if not @is_fused { return format.quick_add(sum, @terms.addends[index]) }
+  factors = @terms.factors[index]
+  format.quick_multiply_add(factors.left, factors.right, sum)
 }
 
 pub fn result_of(terms: Terms, scheme: Scheme) -> Float {
