@@ -1,7 +1,26 @@
 // Binary numbers that are held exactly, with no format's limit on their range.
 
+// Every number here is a whole count of *grains* of 2^-2148, the smallest product of two floats.
+pub const grain_exponent = -2148
+
 // The number mantissa × 2^exponent.
-pub data Exact { mantissa: i128, exponent: Int }
+pub data Exact { mantissa: i128, exponent: Int } where exponent >= grain_exponent
+
+// The number mantissa × 2^exponent, in grains.
+pub spec fn scaled(mantissa: Int, exponent: Int) -> Int {
+  mantissa * (1 << max(exponent - grain_exponent, 0))
+}
+
+pub spec fn Exact.worth(self) -> Int { scaled(@mantissa, @exponent) }
+
+pub spec fn Aligned.worth(self) -> Int { @head.worth() + @tail.worth() }
+
+pub proof fn rescale(mantissa: Int, from: Int, to: Int) {
+  require grain_exponent <= to <= from
+  claim scaled(mantissa * (1 << (from - to)), to) == scaled(mantissa, from)
+
+  shift_of_sum(from - to, to - grain_exponent)
+}
 
 pub const zero = Exact { mantissa: 0, exponent: 0 }
 
@@ -14,6 +33,10 @@ const window_bits = 124
 pub data Aligned { head: Exact, tail: Exact }
 
 pub fn bit_width(magnitude: i128) -> Int {
+  require magnitude >= 0
+  claim 0 <= result <= 127 and magnitude < 1 << result
+  claim if magnitude > 0 { result > 0 and magnitude >= 1 << (result - 1) }
+
   high = u64.wrap(magnitude >> 64)
   if high != 0 { 64 + high.bit_width() } else { u64.wrap(magnitude).bit_width() }
 }
@@ -27,23 +50,34 @@ pub fn Exact.times(self, other: Exact) -> Exact {
 
 // Cuts the number into a count of units of 2^unit and what's left. Both have the number's sign.
 fn Exact.cut(self, unit: Int) -> (i128, Exact) {
-  if @exponent >= unit { return (@mantissa << (@exponent - unit), zero) }
+  require unit >= grain_exponent
+  claim scaled(result.0, unit) + result.1.worth() == @worth()
+
+  if @exponent >= unit {
+    proof rescale(@mantissa, @exponent, unit)
+    return (@mantissa << (@exponent - unit), zero)
+  }
+
   shift = unit - @exponent
   if shift >= 127 { return (0, self) }
 
   magnitude = @mantissa.abs() >> shift
   units = if @mantissa < 0 { -magnitude } else { magnitude }
+  proof rescale(units, unit, @exponent)
   (units, Exact { mantissa: @mantissa - (units << shift), exponent: @exponent })
 }
 
 // Adds two numbers with no loss, however far apart their exponents are.
 pub fn align(x: Exact, y: Exact) -> Aligned {
+  claim result.worth() == x.worth() + y.worth()
+
   if x.mantissa == 0 { return Aligned { head: y, tail: zero } }
   if y.mantissa == 0 { return Aligned { head: x, tail: zero } }
 
   (large, small) = if x.top() >= y.top() { (x, y) } else { (y, x) }
   unit = min(large.exponent, max(small.exponent, large.top() - window_bits))
   (small_units, tail) = small.cut(unit)
+  proof rescale(large.mantissa, large.exponent, unit)
   mantissa = (large.mantissa << (large.exponent - unit)) + small_units
   Aligned { head: Exact { mantissa, exponent: unit }, tail }
 }

@@ -53,28 +53,121 @@ pub fn Format.unpack(self, x: Float) -> Exact {
   Exact { mantissa, exponent: @unit_exponent + scale }
 }
 
+pub fn Format.product(self, a: Float, b: Float) -> Exact { @unpack(a).times(@unpack(b)) }
+
+pub spec fn Format.worth(self, x: Float) -> Int { @unpack(x).worth() }
+
+// Whether a result plus its error is the exact answer, unless it overflowed.
+pub spec fn Format.accounts_for(self, rounded: Rounded, answer: Int) -> Bool {
+  if @is_finite(rounded.result) {
+    @worth(rounded.result) + rounded.error.worth() == answer
+  } else {
+    true
+  }
+}
+
 // Returns the float of magnitude × 2^unit, or infinity. The magnitude has its hidden bit, unless
 // the unit is the lowest. That bit is added to the exponent, and so is a carry out of the rounding.
 fn Format.pack(self, is_negative: Bool, magnitude: i128, unit: Int) -> Float {
+  proved require unit >= @unit_exponent and 0 <= magnitude <= 2 << @fraction_bits
+  proved require unit == @unit_exponent or magnitude >= 1 << @fraction_bits
+  claim if @is_finite(result) {
+    @worth(result) == exact.scaled(if is_negative { -magnitude } else { magnitude }, unit)
+  }
+
   bits = (i128(unit - @unit_exponent) << @fraction_bits) + magnitude
-  @with_sign(Float { bits: u64(min(bits, i128(@infinity().bits))) }, is_negative)
+  packed = @with_sign(Float { bits: u64(min(bits, i128(@infinity().bits))) }, is_negative)
+  prove @is_negative(packed) == is_negative
+      and @magnitude_bits(packed) == min(bits, i128(@infinity().bits)) by {
+    cases self
+  }
+
+  spec signed = if is_negative { -magnitude } else { magnitude }
+  prove if @is_finite(packed) and magnitude < 2 << @fraction_bits {
+    @unpack(packed).mantissa == signed and @unpack(packed).exponent == unit
+  } by {
+    cases self
+  }
+
+  prove if @is_finite(packed) and magnitude == 2 << @fraction_bits {
+    2 * @unpack(packed).mantissa == signed and @unpack(packed).exponent == unit + 1
+  } by {
+    cases self
+  }
+
+  proof exact.rescale(@unpack(packed).mantissa, unit + 1, unit)
+  packed
 }
 
 // Returns the nearest float, and the error in units of 2^x.exponent.
 pub fn Format.round(self, x: Exact) -> (Float, i128) {
+  claim if @is_finite(result.0) {
+    @worth(result.0) + exact.scaled(result.1, x.exponent) == x.worth()
+  }
+
   if x.mantissa == 0 { return (zero, 0) }
 
-  unit = max(x.top() - @fraction_bits - 1, @unit_exponent)
-  (kept, lost) = shift_to_nearest(x.mantissa.abs(), unit - x.exponent)
-  (@pack(x.mantissa < 0, kept, unit), if x.mantissa < 0 { -lost } else { lost })
+  magnitude = x.mantissa.abs()
+  width = exact.bit_width(magnitude)
+  unit = max(x.exponent + width - @fraction_bits - 1, @unit_exponent)
+  (kept, lost) = shift_to_nearest(magnitude, unit - x.exponent)
+  error = if x.mantissa < 0 { -lost } else { lost }
+
+  spec signed = if x.mantissa < 0 { -kept } else { kept }
+  proof kept_bits_fit(magnitude, width, @fraction_bits, unit - x.exponent, kept, lost)
+  proof if unit <= x.exponent {
+    exact.rescale(x.mantissa, x.exponent, unit)
+  } else {
+    exact.rescale(signed, unit, x.exponent)
+  }
+
+  prove exact.scaled(signed, unit) + exact.scaled(error, x.exponent) == x.worth()
+  (@pack(x.mantissa < 0, kept, unit), error)
+}
+
+// Whether dividing the magnitude by 2^shift, one way or the other, gives `kept` and leaves `lost`.
+spec fn is_quotient(magnitude: Int, shift: Int, kept: Int, lost: Int) -> Bool {
+  if shift <= 0 { return kept == magnitude * (1 << -shift) and lost == 0 }
+  kept * (1 << shift) + lost == magnitude and -(1 << shift) < lost < 1 << shift
+}
+
+// Dropping at least the bits that a float has no room for leaves a mantissa that fits, and dropping
+// only those leaves one that has its hidden bit.
+proof fn kept_bits_fit(
+  magnitude: Int,
+  width: Int,
+  fraction_bits: Int,
+  shift: Int,
+  kept: Int,
+  lost: Int,
+) {
+  require width > 0, 1 << (width - 1) <= magnitude < 1 << width
+  require fraction_bits == 23 or fraction_bits == 52
+  require shift >= width - fraction_bits - 1, is_quotient(magnitude, shift, kept, lost)
+  claim 0 <= kept <= 2 << fraction_bits
+  claim if shift == width - fraction_bits - 1 { kept >= 1 << fraction_bits }
+
+  if shift <= 0 {
+    shift_of_sum(width, -shift)
+    shift_of_sum(width - 1, -shift)
+    shift_of_sum(width - shift, fraction_bits + 1 + shift - width)
+  } else {
+    shift_of_sum(shift, fraction_bits)
+    shift_of_sum(shift, fraction_bits + 1)
+    shift_of_sum(width, fraction_bits + 1 + shift - width)
+  }
 }
 
 // Divides by 2^shift with ties to even, and returns the quotient and the remainder.
 fn shift_to_nearest(magnitude: i128, shift: Int) -> (i128, i128) {
   require 0 <= magnitude < i128(1) << 126
+  claim is_quotient(magnitude, shift, result.0, result.1)
 
   if shift <= 0 { return (magnitude << -shift, 0) }
-  if shift >= 127 { return (0, magnitude) }
+  if shift >= 127 {
+    proof shift_of_sum(126, shift - 126)
+    return (0, magnitude)
+  }
 
   one = i128(1) << shift
   kept = magnitude >> shift
@@ -84,6 +177,8 @@ fn shift_to_nearest(magnitude: i128, shift: Int) -> (i128, i128) {
 
 // Rounds x + y. If that's exactly zero, IEEE 754 takes its sign from the operands' signs.
 fn Format.round_sum(self, x: Exact, y: Exact, is_zero_negative: Bool) -> Rounded {
+  claim @accounts_for(result, x.worth() + y.worth())
+
   sum = exact.align(x, y)
   odd = sum.rounded_to_odd()
   if odd.mantissa == 0 {
@@ -98,6 +193,9 @@ fn Format.round_sum(self, x: Exact, y: Exact, is_zero_negative: Bool) -> Rounded
 }
 
 pub fn Format.add(self, x: Float, y: Float) -> Rounded {
+  claim @accounts_for(result, @worth(x) + @worth(y))
+  claim if @is_finite(result.result) { @is_finite(x) and @is_finite(y) }
+
   if @is_finite(x) and @is_finite(y) {
     return @round_sum(@unpack(x), @unpack(y), @is_negative(x) and @is_negative(y))
   }
@@ -108,17 +206,20 @@ pub fn Format.add(self, x: Float, y: Float) -> Rounded {
 
 pub fn Format.multiply(self, a: Float, b: Float) -> Rounded {
   require @is_finite(a), @is_finite(b)
+  claim @accounts_for(result, @product(a, b).worth())
 
-  @round_sum(@unpack(a).times(@unpack(b)), exact.zero, @is_negative(a) != @is_negative(b))
+  @round_sum(@product(a, b), exact.zero, @is_negative(a) != @is_negative(b))
 }
 
 // Returns a × b + total, rounded once.
 pub fn Format.multiply_add(self, a: Float, b: Float, total: Float) -> Rounded {
   require @is_finite(a), @is_finite(b)
+  claim @accounts_for(result, @product(a, b).worth() + @worth(total))
+  claim if @is_finite(result.result) { @is_finite(total) }
 
   if not @is_finite(total) { return Rounded { result: total, error: no_error } }
   is_zero_negative = @is_negative(total) and @is_negative(a) != @is_negative(b)
-  @round_sum(@unpack(a).times(@unpack(b)), @unpack(total), is_zero_negative)
+  @round_sum(@product(a, b), @unpack(total), is_zero_negative)
 }
 
 // The same as `add(total, x).result`, but several times faster in a long sum.

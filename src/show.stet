@@ -1,5 +1,6 @@
 // Writes exact amounts and floats as text.
 import big
+import ./exact { grain_exponent }
 import ./float { Float, Format }
 import ./total
 
@@ -13,15 +14,12 @@ pub fn leading_digits(grains: big.Integer, count: Int, rounding: Round) -> Digit
   if grains.is_zero() { return Digits { digits: "", exponent: 0 } }
 
   // 2^-k is 5^k / 10^k, so this has all of the amount's digits.
-  all = grains.abs().mul(big.Integer.from_int(5).pow(-total.grain_exponent))
+  all = grains.abs().mul(big.Integer.from_int(5).pow(-grain_exponent))
   dropped = max(all.decimal().size - count, 0)
   kept = all.div_rounded(big.Integer.from_int(10).pow(dropped), rounding)
     else panic("a power of ten isn't zero")
   text = kept.decimal()
-  Digits {
-    digits: without_end_zeros(text),
-    exponent: text.size - 1 + dropped + total.grain_exponent,
-  }
+  Digits { digits: without_end_zeros(text), exponent: text.size - 1 + dropped + grain_exponent }
 }
 
 pub fn without_end_zeros(digits: Str) -> Str {

@@ -40,7 +40,7 @@ pub fn Terms.is_dot_product(self) -> Bool { not @factors.is_empty() }
 // Returns a term's value before any rounding.
 pub fn Terms.exact(self, index: Int) -> Exact {
   if not @is_dot_product() { return @format.unpack(@addends[index]) }
-  @format.unpack(@factors[index].left).times(@format.unpack(@factors[index].right))
+  @format.product(@factors[index].left, @factors[index].right)
 }
 
 pub fn Terms.add_line(edit self, line: [u8]) {

@@ -1,9 +1,7 @@
 // Adds up floats, products and rounding errors with no loss. A total comes out as a big integer
-// that counts *grains* of 2^-2148, the smallest product of two floats.
+// that counts grains.
 import big
-import ./exact { Exact }
-
-pub const grain_exponent = -2148
+import ./exact { Exact, grain_exponent }
 
 // The exponent of the largest product's last bit.
 const max_exponent = 1942
