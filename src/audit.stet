@@ -1,7 +1,7 @@
 // Replays one scheme while recording every rounding error.
 import big
 import ./exact { Exact }
-import ./float { Float, Rounded }
+import ./float { Float, Format, Rounded }
 import ./replay { Machine }
 import ./scheme { Scheme }
 import ./terms { Terms }
@@ -27,62 +27,99 @@ pub data Audit {
 
 data Partial { value: Float, span: Span }
 
-type Recorder {
-  terms: read Terms,
-  is_fused: Bool,
+type Recorder { terms: read Terms, is_fused: Bool }
+
+// `spilled` is for the proof. It's what went missing because of an overflow.
+type Ledger {
   additions: Total,
   products: Total,
   worst: Worst,
   first_overflow: Overflow? = none,
+  spilled: ProofOnly<Grains> = proof_only(Grains { count: 0 }),
 }
+  claim @first_overflow is not none or @spilled.count == 0
+
+spec data Grains { count: Int }
+
+spec fn Ledger.lost(self) -> Int { @additions.worth() + @products.worth() + @spilled.count }
 
 Recorder is Machine {
+  spec fn worth(self, sum: Partial) -> Int { @terms.format.worth(sum.value) }
+  spec fn lost(self, log: Ledger) -> Int { log.lost() }
+  spec fn total_before(self, index: Int) -> Int { @terms.total_before(index) }
+
   fn zero(self) -> Partial {
     Partial { value: float.zero, span: Span { count: 0, first: 0, last: 0 } }
   }
 
-  fn add_term(edit self, sum: Partial, index: Int) -> Partial {
-    format = @terms.format
-    rounded = if @is_fused {
-      format.multiply_add(@terms.factors[index].left, @terms.factors[index].right, sum.value)
-    } else {
-      format.add(sum.value, @addend(index))
+  fn add_term(self, edit log: Ledger, sum: Partial, index: Int) -> Partial {
+    term = Span { count: 1, first: index, last: index }
+    if not @is_fused {
+      addend = Partial { value: @addend(edit log, index), span: term }
+      return @add(edit log, sum, addend)
     }
 
-    @record(sum.span, Span { count: 1, first: index, last: index }, rounded)
+    factors = @terms.factors[index]
+    rounded = @terms.format.multiply_add(factors.left, factors.right, sum.value)
+    spec answer = Grains { count: @worth(sum) + @terms.worth(index) }
+    log.record_addition(@terms.format, sum.span, term, rounded, proof_only(answer))
   }
 
-  fn add(edit self, left: Partial, right: Partial) -> Partial {
-    @record(left.span, right.span, @terms.format.add(left.value, right.value))
+  fn add(self, edit log: Ledger, left: Partial, right: Partial) -> Partial {
+    rounded = @terms.format.add(left.value, right.value)
+    spec answer = Grains { count: @worth(left) + @worth(right) }
+    log.record_addition(@terms.format, left.span, right.span, rounded, proof_only(answer))
   }
 }
 
 // Returns what an unfused machine adds for a term, and records the rounding of its product.
-fn Recorder.addend(edit self, index: Int) -> Float {
+fn Recorder.addend(self, edit log: Ledger, index: Int) -> Float {
+  claim @terms.format.worth(result) + log.lost() == @terms.worth(index) + (old log).lost()
+
   if not @terms.is_dot_product() { return @terms.addends[index] }
 
   product = @terms.format.multiply(@terms.factors[index].left, @terms.factors[index].right)
-  @products.add(product.error.head)
-  @products.add(product.error.tail)
-  @note_overflow(product.result, :product(index))
+  if @terms.format.is_finite(product.result) {
+    log.products.add(product.error.head)
+    log.products.add(product.error.tail)
+  } else {
+    spec spilled = Grains { count: @terms.worth(index) - @terms.format.worth(product.result) }
+
+    log.record_overflow(:product(index), proof_only(spilled))
+  }
+
   product.result
 }
 
-fn Recorder.record(edit self, left: Span, right: Span, rounded: Rounded) -> Partial {
-  @additions.add(rounded.error.head)
-  @additions.add(rounded.error.tail)
-  @note_overflow(rounded.result, :addition(left, right))
+fn Ledger.record_addition(
+  edit self,
+  format: Format,
+  left: Span,
+  right: Span,
+  rounded: Rounded,
+  answer: ProofOnly<Grains>,
+) -> Partial {
+  proved require format.accounts_for(rounded, answer.count)
+  claim format.worth(result.value) + @lost() == answer.count + old @lost()
 
-  lost = exact.align(rounded.error.head, rounded.error.tail).rounded_to_odd()
-  if lost.mantissa != 0 {
-    @worst.offer(Loss { left, right, result: rounded.result, lost })
+  if format.is_finite(rounded.result) {
+    @additions.add(rounded.error.head)
+    @additions.add(rounded.error.tail)
+    lost = exact.align(rounded.error.head, rounded.error.tail).rounded_to_odd()
+    if lost.mantissa != 0 {
+      @worst.offer(Loss { left, right, result: rounded.result, lost })
+    }
+  } else {
+    spec spilled = Grains { count: answer.count - format.worth(rounded.result) }
+    @record_overflow(:addition(left, right), proof_only(spilled))
   }
 
   Partial { value: rounded.result, span: joined(left, right) }
 }
 
-fn Recorder.note_overflow(edit self, value: Float, place: Overflow) {
-  if @first_overflow is none and not @terms.format.is_finite(value) { @first_overflow = place }
+fn Ledger.record_overflow(edit self, place: Overflow, spilled: ProofOnly<Grains>) {
+  if @first_overflow is none { @first_overflow = place }
+  @spilled = proof_only(Grains { count: @spilled.count + spilled.count })
 }
 
 fn joined(a: Span, b: Span) -> Span {
@@ -118,29 +155,37 @@ fn Worst.trim(edit self) {
 }
 
 pub fn exact_total(terms: Terms) -> big.Integer {
+  claim result.value() == terms.total_before(terms.count())
+
   var sum = Total()
-  for index in 0..terms.count() { sum.add(terms.exact(index)) }
+  for index in 0..terms.count() {
+    invariant sum.worth() == terms.total_before(index)
+
+    sum.add(terms.exact(index))
+  }
+
   sum.grains()
 }
 
 // Replays the scheme, and keeps the `top` additions that lost the most.
 pub fn run(terms: Terms, scheme: Scheme, top: Size) -> Audit {
-  var recorder = Recorder {
-    terms,
-    is_fused: scheme.is_fused,
-    additions: Total(),
-    products: Total(),
-    worst: Worst { limit: top },
+  // Barring overflow, the result plus the recorded errors equals the exact total.
+  claim if result.first_overflow is none {
+    terms.format.worth(result.result)
+        + result.lost_in_additions.value()
+        + result.lost_in_products.value()
+      == terms.total_before(terms.count())
   }
 
-  sum = replay.run(edit recorder, scheme, terms.count())
-  recorder.worst.trim()
+  var log = Ledger { additions: Total(), products: Total(), worst: Worst { limit: top } }
+  sum = Recorder { terms, is_fused: scheme.is_fused }.run(edit log, scheme, terms.count())
+  log.worst.trim()
   Audit {
     result: sum.value,
-    lost_in_additions: recorder.additions.grains(),
-    lost_in_products: recorder.products.grains(),
-    rounded_additions: recorder.worst.offered,
-    worst: recorder.worst.losses,
-    first_overflow: recorder.first_overflow,
+    lost_in_additions: log.additions.grains(),
+    lost_in_products: log.products.grains(),
+    rounded_additions: log.worst.offered,
+    worst: log.worst.losses,
+    first_overflow: log.first_overflow,
   }
 }

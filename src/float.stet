@@ -57,6 +57,11 @@ pub fn Format.product(self, a: Float, b: Float) -> Exact { @unpack(a).times(@unp
 
 pub spec fn Format.worth(self, x: Float) -> Int { @unpack(x).worth() }
 
+pub spec fn Format.product_worth(self, a: Float, b: Float) -> Int {
+  (x, y) = (@unpack(a), @unpack(b))
+  exact.scaled(x.mantissa * y.mantissa, x.exponent + y.exponent)
+}
+
 // Whether a result plus its error is the exact answer, unless it overflowed.
 pub spec fn Format.accounts_for(self, rounded: Rounded, answer: Int) -> Bool {
   if @is_finite(rounded.result) {
@@ -206,7 +211,7 @@ pub fn Format.add(self, x: Float, y: Float) -> Rounded {
 
 pub fn Format.multiply(self, a: Float, b: Float) -> Rounded {
   require @is_finite(a), @is_finite(b)
-  claim @accounts_for(result, @product(a, b).worth())
+  claim @accounts_for(result, @product_worth(a, b))
 
   @round_sum(@product(a, b), exact.zero, @is_negative(a) != @is_negative(b))
 }
@@ -214,7 +219,7 @@ pub fn Format.multiply(self, a: Float, b: Float) -> Rounded {
 // Returns a × b + total, rounded once.
 pub fn Format.multiply_add(self, a: Float, b: Float, total: Float) -> Rounded {
   require @is_finite(a), @is_finite(b)
-  claim @accounts_for(result, @product(a, b).worth() + @worth(total))
+  claim @accounts_for(result, @product_worth(a, b) + @worth(total))
   claim if @is_finite(result.result) { @is_finite(total) }
 
   if not @is_finite(total) { return Rounded { result: total, error: no_error } }

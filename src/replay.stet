@@ -2,75 +2,135 @@
 // the audit share this code, so they can't disagree about what a scheme does.
 import ./scheme { Fold, Lanes, Order, Scheme, Threads, Tree }
 
+// A machine that accounts for its rounding says what its sums, its log and its terms are worth. If
+// none of its steps loses anything without logging it, then nor does any scheme. That holds
+// whatever the terms are worth, so every scheme adds each term exactly once.
 pub trait Machine {
-  // A running total.
-  type Sum: Plain
+  type Sum: Plain  // A running total.
+  type Log         // What the machine writes down as it goes.
+
+  spec worth(self, _sum: Self.Sum) -> Int { 0 }
+  spec lost(self, _log: Self.Log) -> Int { 0 }
+  spec total_before(self, _index: Int) -> Int { 0 }
 
   zero(self) -> Self.Sum
-  add_term(edit self, sum: Self.Sum, index: Int) -> Self.Sum
-  add(edit self, left: Self.Sum, right: Self.Sum) -> Self.Sum
+    claim @worth(result) == 0
+
+  add_term(self, edit log: Self.Log, sum: Self.Sum, index: Int) -> Self.Sum
+    claim @worth(result) + @lost(log)
+      == @worth(sum) + @total_before(index + 1) - @total_before(index) + @lost(old log)
+
+  add(self, edit log: Self.Log, left: Self.Sum, right: Self.Sum) -> Self.Sum
+    claim @worth(result) + @lost(log) == @worth(left) + @worth(right) + @lost(old log)
+}
+
+// The exact total of the terms in start..end.
+pub spec fn Machine.total(self, start: Int, end: Int) -> Int {
+  @total_before(end) - @total_before(start)
+}
+
+// What one running total, or several, and the log are worth together.
+pub spec fn Machine.held(self, log: Self.Log, sum: Self.Sum) -> Int { @worth(sum) + @lost(log) }
+
+spec fn Machine.all_held(self, log: Self.Log, sums: [Self.Sum]) -> Int {
+  sums.sum(sum => @worth(sum)) + @lost(log)
 }
 
 const block_size = 128
 const block_lanes = Lanes { count: 8, fold: :pairs, leftovers: :scalar }
 
 // Adds up the first `count` terms. Whether to fuse is left to the machine.
-pub fn run<M: Machine>(edit machine: M, scheme: Scheme, count: Size) -> M.Sum {
-  threads = scheme.threads else return run_order(edit machine, scheme.order, 0, count)
+pub fn Machine.run(self, edit log: Self.Log, scheme: Scheme, count: Size) -> Self.Sum {
+  claim @held(log, result) == @lost(old log) + @total(0, count)
 
-  var sums = List<M.Sum>()
+  threads = scheme.threads else return @run_order(edit log, scheme.order, 0, count)
+
+  var sums = List<Self.Sum>(), start = 0
   for thread in 0..threads.count {
-    start = share_start(threads, thread, count)
-    sums.push(run_order(edit machine, scheme.order, start, share_start(threads, thread + 1, count)))
+    invariant @all_held(log, sums) == @lost(old log) + @total(0, start)
+    invariant if thread == threads.count { start == count }
+
+    end = share_end(threads, thread, count)
+    sums.push(@run_order(edit log, scheme.order, start, end))
+    start = end
   }
 
-  fold(edit machine, sums, threads.fold)
+  @fold(edit log, sums, threads.fold)
 }
 
-fn share_start(threads: Threads, thread: Int, count: Size) -> Int {
-  if thread == threads.count { return count }
+fn share_end(threads: Threads, thread: Int, count: Size) -> Int {
+  finished = thread + 1
+  if finished == threads.count { return count }
 
   share = count / threads.count
   match threads.split {
-    :even => thread * share + min(thread, count % threads.count)
-    :floor => thread * share
-    :ceil => min(thread * count.ceil_div(threads.count), count)
+    :even => finished * share + min(finished, count % threads.count)
+    :floor => finished * share
+    :ceil => min(finished * count.ceil_div(threads.count), count)
   }
 }
 
-fn run_order<M: Machine>(edit machine: M, order: Order, start: Int, end: Int) -> M.Sum {
+fn Machine.run_order(self, edit log: Self.Log, order: Order, start: Int, end: Int) -> Self.Sum {
+  require 0 <= start <= end
+  claim @held(log, result) == @lost(old log) + @total(start, end)
+
   match order {
-    :sequential => add_forward(edit machine, machine.zero(), start, end)
-    :backward => run_backward(edit machine, start, end)
-    :pairwise(tree) => run_pairwise(edit machine, tree, start, end)
-    :lanes(lanes) => run_lanes(edit machine, lanes, start, end)
+    :sequential => @add_forward(edit log, @zero(), start, end)
+    :backward => @run_backward(edit log, start, end)
+    :pairwise(tree) => @run_pairwise(edit log, tree, start, end)
+    :lanes(lanes) => @run_lanes(edit log, lanes, start, end)
   }
 }
 
-fn add_forward<M: Machine>(edit machine: M, first: M.Sum, start: Int, end: Int) -> M.Sum {
+fn Machine.add_forward(
+  self,
+  edit log: Self.Log,
+  first: Self.Sum,
+  start: Int,
+  end: Int,
+) -> Self.Sum {
+  require start <= end
+  claim @held(log, result) == @held(old log, first) + @total(start, end)
+
   var sum = first
-  for index in start..end { sum = machine.add_term(sum, index) }
+  for index in start..end {
+    invariant @held(log, sum) == @held(old log, first) + @total(start, index)
+
+    sum = @add_term(edit log, sum, index)
+  }
+
   sum
 }
 
-fn run_backward<M: Machine>(edit machine: M, start: Int, end: Int) -> M.Sum {
-  var sum = machine.zero()
-  for index in reverse start..end { sum = machine.add_term(sum, index) }
+fn Machine.run_backward(self, edit log: Self.Log, start: Int, end: Int) -> Self.Sum {
+  require start <= end
+  claim @held(log, result) == @lost(old log) + @total(start, end)
+
+  var sum = @zero()
+  for index in reverse start..end {
+    invariant @held(log, sum) == @lost(old log) + @total(index, end)
+
+    sum = @add_term(edit log, sum, index)
+  }
+
   sum
 }
 
-fn run_pairwise<M: Machine>(edit machine: M, tree: Tree, start: Int, end: Int) -> M.Sum {
+fn Machine.run_pairwise(self, edit log: Self.Log, tree: Tree, start: Int, end: Int) -> Self.Sum {
+  require 0 <= start <= end
+  claim @held(log, result) == @lost(old log) + @total(start, end)
+
   size = end - start
   if tree == :blocked and size <= block_size {
-    return run_lanes(edit machine, block_lanes, start, end)
+    return @run_lanes(edit log, block_lanes, start, end)
   }
 
-  if size <= 2 { return add_forward(edit machine, machine.zero(), start, end) }
+  if size <= 2 { return @add_forward(edit log, @zero(), start, end) }
 
   middle = start + left_size(tree, size)
-  left = run_pairwise(edit machine, tree, start, middle)
-  right = run_pairwise(edit machine, tree, middle, end)
-  machine.add(left, right)
+  left = @run_pairwise(edit log, tree, start, middle)
+  right = @run_pairwise(edit log, tree, middle, end)
+  @add(edit log, left, right)
 }
 
 fn left_size(tree: Tree, size: Size) -> Int {
@@ -81,62 +141,99 @@ fn left_size(tree: Tree, size: Size) -> Int {
   }
 }
 
-fn run_lanes<M: Machine>(edit machine: M, lanes: Lanes, start: Int, end: Int) -> M.Sum {
-  var sums = List.filled(lanes.count, machine.zero()), next = start
+fn Machine.run_lanes(self, edit log: Self.Log, lanes: Lanes, start: Int, end: Int) -> Self.Sum {
+  require 0 <= start <= end
+  claim @held(log, result) == @lost(old log) + @total(start, end)
+
+  var sums = List.filled(lanes.count, @zero()), next = start
   while end - next >= sums.size {
-    add_round(edit machine, edit sums, next, sums.size)
+    invariant @all_held(log, sums) == @lost(old log) + @total(start, next)
+
+    @add_round(edit log, edit sums, next, sums.size)
     next += sums.size
   }
 
-  if lanes.leftovers == :narrow { halve(edit machine, edit sums) }
+  if lanes.leftovers == :narrow { @halve(edit log, edit sums) }
   last_round = match lanes.leftovers {
     :scalar => 0
     :masked => end - next
     :narrow => if end - next >= sums.size { sums.size } else { 0 }
   }
 
-  add_round(edit machine, edit sums, next, last_round)
-  folded = fold(edit machine, sums, lanes.fold)
-  add_forward(edit machine, folded, next + last_round, end)
+  @add_round(edit log, edit sums, next, last_round)
+  folded = @fold(edit log, sums, lanes.fold)
+  @add_forward(edit log, folded, next + last_round, end)
 }
 
 // Adds one term to each of the first `count` lanes.
-inline fn add_round<M: Machine>(edit machine: M, edit sums: [M.Sum], start: Int, count: Int) {
-  for lane in 0..count { sums[lane] = machine.add_term(sums[lane], start + lane) }
+inline fn Machine.add_round(
+  self,
+  edit log: Self.Log,
+  edit sums: [Self.Sum],
+  start: Int,
+  count: Size,
+) {
+  claim @all_held(log, sums) == @all_held(old log, old sums) + @total(start, start + count)
+
+  for lane in 0..count {
+    invariant @all_held(log, sums) == @all_held(old log, old sums) + @total(start, start + lane)
+
+    sums[lane] = @add_term(edit log, sums[lane], start + lane)
+  }
 }
 
-fn fold<M: Machine>(edit machine: M, take parts: List<M.Sum>, how: Fold) -> M.Sum {
+fn Machine.fold(self, edit log: Self.Log, take parts: List<Self.Sum>, how: Fold) -> Self.Sum {
+  claim @held(log, result) == @all_held(old log, old parts)
+
   var sums = parts
   while sums.size > 1 {
+    invariant @all_held(log, sums) == @all_held(old log, old parts)
+
     match how {
-      :serial => join_all(edit machine, edit sums)
-      :pairs => join_neighbors(edit machine, edit sums)
-      :halves => halve(edit machine, edit sums)
+      :serial => @join_all(edit log, edit sums)
+      :pairs => @join_neighbors(edit log, edit sums)
+      :halves => @halve(edit log, edit sums)
     }
   }
 
   sums[0]
 }
 
-fn join_all<M: Machine>(edit machine: M, edit sums: List<M.Sum>) {
+fn Machine.join_all(self, edit log: Self.Log, edit sums: List<Self.Sum>) {
+  claim @all_held(log, sums) == @all_held(old log, old sums)
+
   var sum = sums[0]
-  for index in 1..sums.size { sum = machine.add(sum, sums[index]) }
+  for index in 1..sums.size {
+    invariant @held(log, sum) == @all_held(old log, sums[..index])
+
+    sum = @add(edit log, sum, sums[index])
+  }
+
   sums = [sum]
 }
 
-fn join_neighbors<M: Machine>(edit machine: M, edit sums: List<M.Sum>) {
-  var joined = List<M.Sum>()
-  for pair in 0..sums.size / 2 { joined.push(machine.add(sums[2 * pair], sums[2 * pair + 1])) }
+fn Machine.join_neighbors(self, edit log: Self.Log, edit sums: List<Self.Sum>) {
+  claim @all_held(log, sums) == @all_held(old log, old sums)
+
+  var joined = List<Self.Sum>()
+  for pair in 0..sums.size / 2 {
+    invariant @all_held(log, joined) == @all_held(old log, sums[..2 * pair])
+
+    joined.push(@add(edit log, sums[2 * pair], sums[2 * pair + 1]))
+  }
+
   if sums.size % 2 == 1 { joined.push(sums[sums.size - 1]) }
   sums = joined
 }
 
 // Adds the upper half onto the lower, which keeps the middle one if there is one.
-fn halve<M: Machine>(edit machine: M, edit sums: List<M.Sum>) {
-  kept = sums.size - sums.size / 2
-  for upper in kept..sums.size {
-    sums[upper - kept] = machine.add(sums[upper - kept], sums[upper])
-  }
+fn Machine.halve(self, edit log: Self.Log, edit sums: List<Self.Sum>) {
+  claim @all_held(log, sums) == @all_held(old log, old sums)
 
-  sums.truncate(kept)
+  upper = sums.split_off(sums.size - sums.size / 2)
+  for index, sum in upper {
+    invariant @all_held(log, sums + upper[index..]) == @all_held(old log, old sums)
+
+    sums[index] = @add(edit log, sums[index], sum)
+  }
 }

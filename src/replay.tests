@@ -1,23 +1,29 @@
 import ./scheme { Leftovers, Split }
 
-// Writes each sum as a formula. A sum is a position in `formulas`, where 0 is the empty sum.
-type Scribe { formulas: List<Text> = [""] }
+// Writes each sum as a formula. A sum is a position in the log, where 0 is the empty sum.
+type Scribe {}
 
-fn Scribe.join(edit self, left: Text, right: Text) -> Int {
-  @formulas.push(if left == "" or right == "" { left + right } else { "({left} {right})" })
-  @formulas.size - 1
+fn join(edit log: List<Text>, left: Text, right: Text) -> Int {
+  log.push(if left == "" or right == "" { left + right } else { "({left} {right})" })
+  log.size - 1
 }
 
 Scribe is Machine {
   fn zero(self) -> Int { 0 }
-  fn add_term(edit self, sum: Int, index: Int) -> Int { @join(@formulas[sum], "{index}") }
-  fn add(edit self, left: Int, right: Int) -> Int { @join(@formulas[left], @formulas[right]) }
+
+  fn add_term(self, edit log: List<Text>, sum: Int, index: Int) -> Int {
+    join(edit log, log[sum], "{index}")
+  }
+
+  fn add(self, edit log: List<Text>, left: Int, right: Int) -> Int {
+    join(edit log, log[left], log[right])
+  }
 }
 
 fn formula(order: Order, count: Size, threads: Threads? = none) -> Text {
-  var scribe = Scribe {}
-  sum = run(edit scribe, Scheme { order, threads }, count)
-  scribe.formulas[sum]
+  var log: List<Text> = [""]
+  sum = Scribe {}.run(edit log, Scheme { order, threads }, count)
+  log[sum]
 }
 
 fn lanes(count: scheme.Count, fold: Fold, leftovers: Leftovers) -> Order {

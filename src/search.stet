@@ -13,18 +13,22 @@ pub type Finding = unmatched(nearest: Trial) | lone(Trial) | ambiguous(List<Tria
 // A machine that only works out results.
 type Calculator { terms: read Terms, is_fused: Bool }
 
+type NoLog {}
+
 Calculator is Machine {
   fn zero(self) -> Float { float.zero }
 
   // Naming the format makes its masks and shifts constants in the hot loop.
-  inline fn add_term(edit self, sum: Float, index: Int) -> Float {
+  inline fn add_term(self, edit _log: NoLog, sum: Float, index: Int) -> Float {
     match @terms.format {
       :f32 => @add_term_as(:f32, sum, index)
       :f64 => @add_term_as(:f64, sum, index)
     }
   }
 
-  fn add(edit self, left: Float, right: Float) -> Float { @terms.format.add(left, right).result }
+  fn add(self, edit _log: NoLog, left: Float, right: Float) -> Float {
+    @terms.format.add(left, right).result
+  }
 }
 
 inline fn Calculator.add_term_as(self, format: Format, sum: Float, index: Int) -> Float {
@@ -34,8 +38,9 @@ inline fn Calculator.add_term_as(self, format: Format, sum: Float, index: Int) -
 }
 
 pub fn result_of(terms: Terms, scheme: Scheme) -> Float {
-  var calculator = Calculator { terms, is_fused: scheme.is_fused }
-  replay.run(edit calculator, scheme, terms.count())
+  var log = NoLog {}
+  calculator = Calculator { terms, is_fused: scheme.is_fused }
+  calculator.run(edit log, scheme, terms.count())
 }
 
 pub fn try_all(terms: Terms, schemes: [Scheme]) -> List<Trial> {

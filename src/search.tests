@@ -7,7 +7,7 @@ type Hardware { terms: read Terms, is_fused: Bool }
 Hardware is Machine {
   fn zero(self) -> Float { Float { bits: 0 } }
 
-  fn add_term(edit self, sum: Float, index: Int) -> Float {
+  fn add_term(self, edit _log: NoLog, sum: Float, index: Int) -> Float {
     format = @terms.format
     if not @terms.is_dot_product() {
       return helpers.hardware_add(format, sum, @terms.addends[index])
@@ -25,7 +25,7 @@ Hardware is Machine {
     )
   }
 
-  fn add(edit self, left: Float, right: Float) -> Float {
+  fn add(self, edit _log: NoLog, left: Float, right: Float) -> Float {
     helpers.hardware_add(@terms.format, left, right)
   }
 }
@@ -40,8 +40,9 @@ test "every scheme gives the bits that the processor does" (
 ) {
   terms = helpers.awkward_terms(format, seed, count, is_dot_product)
   for trial in try_all(terms, catalog.schemes(terms, catalog.Known { lanes: [4], threads: [3] })) {
-    var hardware = Hardware { terms, is_fused: trial.scheme.is_fused }
-    expect trial.result == replay.run(edit hardware, trial.scheme, count)
+    var log = NoLog {}
+    hardware = Hardware { terms, is_fused: trial.scheme.is_fused }
+    expect trial.result == hardware.run(edit log, trial.scheme, count)
   }
 }
 

@@ -13,6 +13,7 @@ pub type Terms {
   pub readonly addends: List<Float> = [],
   pub readonly factors: List<Factors> = [],
 }
+  claim @factors.is_empty() or @factors.size == @addends.size
 
 pub type BadLine =
   | not_text
@@ -39,8 +40,21 @@ pub fn Terms.is_dot_product(self) -> Bool { not @factors.is_empty() }
 
 // Returns a term's value before any rounding.
 pub fn Terms.exact(self, index: Int) -> Exact {
+  claim result.worth() == @worth(index)
+
   if not @is_dot_product() { return @format.unpack(@addends[index]) }
   @format.product(@factors[index].left, @factors[index].right)
+}
+
+// A term's exact value, in grains.
+pub spec fn Terms.worth(self, index: Int) -> Int {
+  if @factors.get(index) is some(pair) { return @format.product_worth(pair.left, pair.right) }
+  if @addends.get(index) is some(addend) { @format.worth(addend) } else { 0 }
+}
+
+// The exact total of the first `end` terms, in grains.
+pub spec fn Terms.total_before(self, end: Int) -> Int {
+  if end <= 0 or end > @count() { 0 } else { @total_before(end - 1) + @worth(end - 1) }
 }
 
 pub fn Terms.add_line(edit self, line: [u8]) {

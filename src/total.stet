@@ -10,20 +10,73 @@ const max_exponent = 1942
 // steps whatever the exponent. A column grows by less than 2^64 at a time, so it can't fill up.
 pub type Total { columns: List<i128> }
 
+pub spec fn Total.worth(self) -> Int { columns_worth(@columns, @columns.size) }
+
+spec fn columns_worth(columns: [i128], end: Int) -> Int {
+  if end <= 0 or end > columns.size { return 0 }
+  columns_worth(columns, end - 1) + columns[end - 1] * (1 << (end - 1))
+}
+
+proof fn zeros_are_worth_nothing(columns: [i128], end: Int) {
+  require every count in columns { count == 0 }
+  claim columns_worth(columns, end) == 0
+
+  if end > 0 { zeros_are_worth_nothing(columns, end - 1) }
+}
+
+proof fn one_column_changed(before: [i128], after: [i128], column: Int, end: Int) {
+  require 0 <= column < before.size == after.size, 0 <= end <= before.size
+  require every other in 0..before.size { other == column or after[other] == before[other] }
+  claim columns_worth(after, end) - columns_worth(before, end)
+    == if column < end { (after[column] - before[column]) * (1 << column) } else { 0 }
+
+  if end > 0 { one_column_changed(before, after, column, end - 1) }
+}
+
+proof fn power_is_shift(n: Int) {
+  require n >= 0
+  claim big.power(2, n) == 1 << n
+
+  if n > 0 {
+    power_is_shift(n - 1)
+    shift_of_sum(n - 1, 1)
+  }
+}
+
 pub fn Total.new() -> Total {
-  Total { columns: List.filled(max_exponent - grain_exponent + 65, i128(0)) }
+  claim result.worth() == 0
+
+  columns = List.filled(max_exponent - grain_exponent + 65, i128(0))
+  proof zeros_are_worth_nothing(columns, columns.size)
+  Total { columns }
 }
 
 pub fn Total.add(edit self, x: Exact) {
+  claim @worth() == old @worth() + x.worth()
+
   column = x.exponent - grain_exponent
   high = x.mantissa >> 64
-  @columns[column] += x.mantissa - (high << 64)
-  @columns[column + 64] += high
+  @add_to_column(column, x.mantissa - (high << 64))
+  @add_to_column(column + 64, high)
+  proof shift_of_sum(column, 64)
+}
+
+fn Total.add_to_column(edit self, column: Int, count: i128) {
+  require column >= 0
+  claim @worth() == old @worth() + count * (1 << column)
+
+  @columns[column] += count
+  proof one_column_changed(old @columns, @columns, column, @columns.size)
 }
 
 pub fn Total.grains(self) -> big.Integer {
+  claim result.value() == @worth()
+
   var sum = big.Integer.from_int(0)
   for column, count in @columns {
+    invariant sum.value() == columns_worth(@columns, column)
+
+    proof power_is_shift(column)
     if count != 0 { sum = sum.add(big.Integer.from_i128(count).shl(column)) }
   }
 
@@ -31,5 +84,8 @@ pub fn Total.grains(self) -> big.Integer {
 }
 
 pub fn grains_of(x: Exact) -> big.Integer {
+  claim result.value() == x.worth()
+
+  proof power_is_shift(x.exponent - grain_exponent)
   big.Integer.from_i128(x.mantissa).shl(x.exponent - grain_exponent)
 }
