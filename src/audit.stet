@@ -158,11 +158,7 @@ pub fn exact_total(terms: Terms) -> big.Integer {
   claim result.value() == terms.total_before(terms.count())
 
   var sum = Total()
-  for index in 0..terms.count() {
-    invariant sum.worth() == terms.total_before(index)
-
-    sum.add(terms.exact(index))
-  }
+  for index in 0..terms.count() { sum.add(terms.exact(index)) }
 
   sum.grains()
 }

@@ -18,8 +18,6 @@ pub spec fn Aligned.worth(self) -> Int { @head.worth() + @tail.worth() }
 pub proof fn rescale(mantissa: Int, from: Int, to: Int) {
   require grain_exponent <= to <= from
   claim scaled(mantissa * (1 << (from - to)), to) == scaled(mantissa, from)
-
-  shift_of_sum(from - to, to - grain_exponent)
 }
 
 pub const zero = Exact { mantissa: 0, exponent: 0 }

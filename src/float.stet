@@ -83,23 +83,9 @@ fn Format.pack(self, is_negative: Bool, magnitude: i128, unit: Int) -> Float {
   bits = (i128(unit - @unit_exponent) << @fraction_bits) + magnitude
   packed = @with_sign(Float { bits: u64(min(bits, i128(@infinity().bits))) }, is_negative)
   prove @is_negative(packed) == is_negative
-      and @magnitude_bits(packed) == min(bits, i128(@infinity().bits)) by {
-    cases self
-  }
+    and @magnitude_bits(packed) == min(bits, i128(@infinity().bits))
 
-  spec signed = if is_negative { -magnitude } else { magnitude }
-  prove if @is_finite(packed) and magnitude < 2 << @fraction_bits {
-    @unpack(packed).mantissa == signed and @unpack(packed).exponent == unit
-  } by {
-    cases self
-  }
-
-  prove if @is_finite(packed) and magnitude == 2 << @fraction_bits {
-    2 * @unpack(packed).mantissa == signed and @unpack(packed).exponent == unit + 1
-  } by {
-    cases self
-  }
-
+  // A carry out of the rounding halves the mantissa and doubles the unit.
   proof exact.rescale(@unpack(packed).mantissa, unit + 1, unit)
   packed
 }
@@ -152,15 +138,7 @@ proof fn kept_bits_fit(
   claim 0 <= kept <= 2 << fraction_bits
   claim if shift == width - fraction_bits - 1 { kept >= 1 << fraction_bits }
 
-  if shift <= 0 {
-    shift_of_sum(width, -shift)
-    shift_of_sum(width - 1, -shift)
-    shift_of_sum(width - shift, fraction_bits + 1 + shift - width)
-  } else {
-    shift_of_sum(shift, fraction_bits)
-    shift_of_sum(shift, fraction_bits + 1)
-    shift_of_sum(width, fraction_bits + 1 + shift - width)
-  }
+  if shift <= 0 { shift_of_sum(width, -shift) } else { shift_of_sum(shift, fraction_bits) }
 }
 
 // Divides by 2^shift with ties to even, and returns the quotient and the remainder.

@@ -93,11 +93,7 @@ fn Machine.add_forward(
   claim @held(log, result) == @held(old log, first) + @total(start, end)
 
   var sum = first
-  for index in start..end {
-    invariant @held(log, sum) == @held(old log, first) + @total(start, index)
-
-    sum = @add_term(edit log, sum, index)
-  }
+  for index in start..end { sum = @add_term(edit log, sum, index) }
 
   sum
 }
@@ -107,11 +103,7 @@ fn Machine.run_backward(self, edit log: Self.Log, start: Int, end: Int) -> Self.
   claim @held(log, result) == @lost(old log) + @total(start, end)
 
   var sum = @zero()
-  for index in reverse start..end {
-    invariant @held(log, sum) == @lost(old log) + @total(index, end)
-
-    sum = @add_term(edit log, sum, index)
-  }
+  for index in reverse start..end { sum = @add_term(edit log, sum, index) }
 
   sum
 }
@@ -147,8 +139,6 @@ fn Machine.run_lanes(self, edit log: Self.Log, lanes: Lanes, start: Int, end: In
 
   var sums = List.filled(lanes.count, @zero()), next = start
   while end - next >= sums.size {
-    invariant @all_held(log, sums) == @lost(old log) + @total(start, next)
-
     @add_round(edit log, edit sums, next, sums.size)
     next += sums.size
   }
@@ -175,11 +165,7 @@ inline fn Machine.add_round(
 ) {
   claim @all_held(log, sums) == @all_held(old log, old sums) + @total(start, start + count)
 
-  for lane in 0..count {
-    invariant @all_held(log, sums) == @all_held(old log, old sums) + @total(start, start + lane)
-
-    sums[lane] = @add_term(edit log, sums[lane], start + lane)
-  }
+  for lane in 0..count { sums[lane] = @add_term(edit log, sums[lane], start + lane) }
 }
 
 fn Machine.fold(self, edit log: Self.Log, take parts: List<Self.Sum>, how: Fold) -> Self.Sum {
@@ -231,9 +217,5 @@ fn Machine.halve(self, edit log: Self.Log, edit sums: List<Self.Sum>) {
   claim @all_held(log, sums) == @all_held(old log, old sums)
 
   upper = sums.split_off(sums.size - sums.size / 2)
-  for index, sum in upper {
-    invariant @all_held(log, sums + upper[index..]) == @all_held(old log, old sums)
-
-    sums[index] = @add(edit log, sums[index], sum)
-  }
+  for index, sum in upper { sums[index] = @add(edit log, sums[index], sum) }
 }

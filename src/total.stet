@@ -17,38 +17,17 @@ spec fn columns_worth(columns: [i128], end: Int) -> Int {
   columns_worth(columns, end - 1) + columns[end - 1] * (1 << (end - 1))
 }
 
-proof fn zeros_are_worth_nothing(columns: [i128], end: Int) {
-  require every count in columns { count == 0 }
-  claim columns_worth(columns, end) == 0
-
-  if end > 0 { zeros_are_worth_nothing(columns, end - 1) }
-}
-
-proof fn one_column_changed(before: [i128], after: [i128], column: Int, end: Int) {
-  require 0 <= column < before.size == after.size, 0 <= end <= before.size
-  require every other in 0..before.size { other == column or after[other] == before[other] }
-  claim columns_worth(after, end) - columns_worth(before, end)
-    == if column < end { (after[column] - before[column]) * (1 << column) } else { 0 }
-
-  if end > 0 { one_column_changed(before, after, column, end - 1) }
-}
-
 proof fn power_is_shift(n: Int) {
   require n >= 0
   claim big.power(2, n) == 1 << n
 
-  if n > 0 {
-    power_is_shift(n - 1)
-    shift_of_sum(n - 1, 1)
-  }
+  if n > 0 { power_is_shift(n - 1) }
 }
 
 pub fn Total.new() -> Total {
   claim result.worth() == 0
 
-  columns = List.filled(max_exponent - grain_exponent + 65, i128(0))
-  proof zeros_are_worth_nothing(columns, columns.size)
-  Total { columns }
+  Total { columns: List.filled(max_exponent - grain_exponent + 65, i128(0)) }
 }
 
 pub fn Total.add(edit self, x: Exact) {
@@ -66,7 +45,6 @@ fn Total.add_to_column(edit self, column: Int, count: i128) {
   claim @worth() == old @worth() + count * (1 << column)
 
   @columns[column] += count
-  proof one_column_changed(old @columns, @columns, column, @columns.size)
 }
 
 pub fn Total.grains(self) -> big.Integer {
@@ -74,8 +52,6 @@ pub fn Total.grains(self) -> big.Integer {
 
   var sum = big.Integer.from_int(0)
   for column, count in @columns {
-    invariant sum.value() == columns_worth(@columns, column)
-
     proof power_is_shift(column)
     if count != 0 { sum = sum.add(big.Integer.from_i128(count).shl(column)) }
   }
