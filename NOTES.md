@@ -1,13 +1,39 @@
 # Notes
 
 ## Open questions
-None yet.
+- Should threads that add their totals in the order they finish be replayed? That's a common cause of
+  run-to-run differences under OpenMP, but trying every arrival order would match almost any result.
+  For now they aren't, and the report says so when nothing matches.
+- Are x87 extended precision, flush-to-zero, other rounding modes or an f64 total of f32 terms wanted?
+  The spec names none of them. Everything is replayed in one type, rounding to nearest with ties to even.
 
 ## Rules that must always hold
 1. A scheme is listed as matching only when every bit agrees, and every scheme that was tried and
-   agrees is listed.
+   agrees is listed, unless the result is a NaN.
 2. Barring overflow, a replay's result plus its recorded rounding errors equals the exact total.
 3. If several schemes match, none is presented as the certain cause.
 4. Each replayed operation gives the bits that an IEEE 754 machine gives.
 5. Every scheme adds each of my terms exactly once.
 6. No addition that's left out of the table lost more than one that's in it.
+
+## Other rules
+- A decimal input becomes the nearest float, and the exact total is that of those floats.
+- Inputs must be finite, there must be at least one, and every line has as many numbers as the first.
+- A comma isn't a separator, so that a decimal comma can't turn a sum into a dot product.
+- A hex float that the type can't hold exactly is refused. So is a decimal result whose digits aren't
+  the nearest float's, rounded up or down.
+- A decimal result with fewer than 17 significant digits (9 for f32) is read as the nearest float, with
+  a warning.
+- A result may be `inf` or `nan`. An infinity can match. A NaN never does, since its bits depend on the
+  processor. 0 and -0 are different results.
+- Every running total starts at +0. A pairwise sum adds its runs of one or two terms sequentially, and
+  those are the only products that it can fuse.
+- Lane counts of at least twice the number of terms are skipped, as are thread counts above the number
+  of terms, even if they were asked for. So are splits and folds that can't differ for that count.
+- Without `--threads`, a thread runs `sequential`, or under an even split `lanesN-halves-scalar` or
+  `-narrow`, where the lanes fill 128, 256 or 512 bits or were given by `--lanes`.
+- Errors are shown for each result's first match, or else for the nearest replay, marked as no match.
+  A replay that overflowed shows where it first did, in place of its errors.
+- What's "lost" is the exact answer minus the rounded one. Losses are ranked by size, to 120 bits, with
+  the earlier first in a tie. The errors of unfused products are shown only as a total.
+- Terms are numbered from 1, leaving out blank lines and comments.
