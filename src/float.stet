@@ -30,6 +30,9 @@ pub fn Format.infinity(self) -> Float { Float { bits: @sign_bit() - @hidden_bit(
 
 pub fn Format.nan(self) -> Float { Float { bits: @infinity().bits + @hidden_bit() / 2 } }
 
+// Whether the float has no bits beyond the format's width.
+fn Format.holds(self, x: Float) -> Bool { x.bits >> (@width - 1) <= 1 }
+
 pub fn Format.magnitude_bits(self, x: Float) -> u64 { x.bits & (@sign_bit() - 1) }
 
 pub fn Format.is_negative(self, x: Float) -> Bool { x.bits & @sign_bit() != 0 }
@@ -207,6 +210,7 @@ pub fn Format.multiply_add(self, a: Float, b: Float, total: Float) -> Rounded {
 
 // The same as `add(total, x).result`, but several times faster in a long sum.
 pub inline fn Format.quick_add(self, total: Float, x: Float) -> Float {
+  require @holds(total)
   tested claim result == @add(total, x).result
 
   field = @exponent_field(total)
@@ -224,7 +228,7 @@ pub inline fn Format.quick_add(self, total: Float, x: Float) -> Float {
 
 // The same as `multiply_add(a, b, total).result`, but several times faster in a long sum.
 pub inline fn Format.quick_multiply_add(self, a: Float, b: Float, total: Float) -> Float {
-  require @is_finite(a), @is_finite(b)
+  require @is_finite(a), @is_finite(b), @holds(total)
   tested claim result == @multiply_add(a, b, total).result
 
   a_field = @exponent_field(a)

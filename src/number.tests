@@ -28,6 +28,7 @@ test "what isn't a finite float is refused, with the reason" {
   ) fails :too_precise
   expect double("0x1.00000000000000000000000000000000001p0") fails :too_precise
   expect double("0x3dcccccd") fails :wrong_bit_count
+  expect read_input(:f32, "0x4028000000000000") fails :wrong_bit_count
   expect double(each("inf", "-Infinity", "NaN", "0x7ff0000000000000")) fails :not_finite
 }
 
