@@ -2,6 +2,8 @@
 // nearest float, with ties to even, and also returns exactly what its rounding lost.
 import ./exact { Aligned, Exact }
 
+part ieee, proofs/rounding
+
 // `unit_exponent` is the exponent of the smallest subnormal number, and `digits` is how many
 // decimal digits it takes to tell any two floats apart.
 pub table Format | width: Int | fraction_bits: Int | unit_exponent: Int | digits: Int {
