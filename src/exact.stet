@@ -50,6 +50,11 @@ pub fn Exact.times(self, other: Exact) -> Exact {
 fn Exact.cut(self, unit: Int) -> (i128, Exact) {
   require unit >= grain_exponent
   claim scaled(result.0, unit) + result.1.worth() == @worth()
+  claim if @is_short() and result.1.mantissa != 0 {
+    @exponent < unit
+      and Int(result.0).abs() <= Int(@mantissa).abs()
+      and result.1.worth().abs() < scaled(1, unit)
+  }
 
   if @exponent >= unit {
     proof rescale(@mantissa, @exponent, unit)
@@ -57,7 +62,11 @@ fn Exact.cut(self, unit: Int) -> (i128, Exact) {
   }
 
   shift = unit - @exponent
-  if shift >= 127 { return (0, self) }
+  proof below_one_unit(@exponent, shift)
+  if shift >= 127 {
+    proof shift_of_sum(127, shift - 127)
+    return (0, self)
+  }
 
   magnitude = @mantissa.abs() >> shift
   units = if @mantissa < 0 { -magnitude } else { magnitude }
@@ -65,9 +74,27 @@ fn Exact.cut(self, unit: Int) -> (i128, Exact) {
   (units, Exact { mantissa: @mantissa - (units << shift), exponent: @exponent })
 }
 
+proof fn below_one_unit(exponent: Int, shift: Int) {
+  require exponent >= grain_exponent, shift >= 0
+  claim every rest: i128 {
+    if Int(rest).abs() < 1 << shift { scaled(rest, exponent).abs() < scaled(1, exponent + shift) }
+  }
+
+  rescale(1, exponent + shift, exponent)
+}
+
+// Whether the mantissa is no longer than a product of two floats.
+pub spec fn Exact.is_short(self) -> Bool { Int(@mantissa).abs() < 1 << 106 }
+
 // Adds two numbers with no loss, however far apart their exponents are.
 pub fn align(x: Exact, y: Exact) -> Aligned {
   claim result.worth() == x.worth() + y.worth()
+
+  // A tail is far too small to cancel the head.
+  claim if x.is_short() and y.is_short() and result.tail.mantissa != 0 {
+    Int(result.head.mantissa).abs() > 1 << 122
+      and result.tail.worth().abs() < scaled(1, result.head.exponent)
+  }
 
   if x.mantissa == 0 { return Aligned { head: y, tail: zero } }
   if y.mantissa == 0 { return Aligned { head: x, tail: zero } }
@@ -76,6 +103,15 @@ pub fn align(x: Exact, y: Exact) -> Aligned {
   unit = min(large.exponent, max(small.exponent, large.top() - window_bits))
   (small_units, tail) = small.cut(unit)
   proof rescale(large.mantissa, large.exponent, unit)
+  spec width = bit_width(large.mantissa.abs())
+  prove if large.is_short() and tail.mantissa != 0 {
+    (Int(large.mantissa) * (1 << (large.exponent - unit))).abs() >= 1 << 123
+  } by {
+    prove width <= 106 and large.exponent - unit == window_bits - width
+    shift_of_sum(width - 1, window_bits - width)
+    mul_monotonic(1 << (width - 1), Int(large.mantissa).abs(), 1 << (window_bits - width))
+  }
+
   mantissa = (large.mantissa << (large.exponent - unit)) + small_units
   Aligned { head: Exact { mantissa, exponent: unit }, tail }
 }
@@ -83,6 +119,12 @@ pub fn align(x: Exact, y: Exact) -> Aligned {
 // Returns the head, moved to the odd number next to the true sum if there's a tail. Rounding that
 // to at least two fewer bits gives the same answer as rounding the true sum.
 pub fn Aligned.rounded_to_odd(self) -> Exact {
+  claim result.exponent == @head.exponent and (result.mantissa - @head.mantissa).abs() <= 1
+  claim if @tail.mantissa == 0 { result == @head } else { Int(result.mantissa).abs() % 2 == 1 }
+  claim if @tail.worth().abs() < scaled(1, @head.exponent) {
+    (@worth() - result.worth()).abs() < scaled(1, result.exponent)
+  }
+
   nudge = if @head.mantissa & 1 == 0 { @tail.mantissa.sign() } else { 0 }
   Exact { mantissa: @head.mantissa + nudge, exponent: @head.exponent }
 }

@@ -49,6 +49,8 @@ pub fn Format.with_sign(self, x: Float, is_negative: Bool) -> Float {
 
 // Returns the number that a finite float stands for.
 pub fn Format.unpack(self, x: Float) -> Exact {
+  claim result.mantissa.abs() < 1 << 53
+
   bits = Int(@magnitude_bits(x))
 
   // Subnormal numbers have the same unit as the lowest normal ones, and no hidden bit.
@@ -58,7 +60,11 @@ pub fn Format.unpack(self, x: Float) -> Exact {
   Exact { mantissa, exponent: @unit_exponent + scale }
 }
 
-pub fn Format.product(self, a: Float, b: Float) -> Exact { @unpack(a).times(@unpack(b)) }
+pub fn Format.product(self, a: Float, b: Float) -> Exact {
+  claim result.is_short() and result.worth() == @product_worth(a, b)
+
+  @unpack(a).times(@unpack(b))
+}
 
 pub spec fn Format.worth(self, x: Float) -> Int { @unpack(x).worth() }
 
@@ -81,6 +87,8 @@ pub spec fn Format.accounts_for(self, rounded: Rounded, answer: Int) -> Bool {
 fn Format.pack(self, is_negative: Bool, magnitude: i128, unit: Int) -> Float {
   proved require unit >= @unit_exponent and 0 <= magnitude <= 2 << @fraction_bits
   proved require unit == @unit_exponent or magnitude >= 1 << @fraction_bits
+  spec unlimited = (unit - @unit_exponent) * (1 << @fraction_bits) + magnitude
+  claim result == @with_sign(Float { bits: u64(min(unlimited, @infinity().bits)) }, is_negative)
   claim if @is_finite(result) {
     @worth(result) == exact.scaled(if is_negative { -magnitude } else { magnitude }, unit)
   }
@@ -97,10 +105,12 @@ fn Format.pack(self, is_negative: Bool, magnitude: i128, unit: Int) -> Float {
 
 // Returns the nearest float, and the error in units of 2^x.exponent.
 pub fn Format.round(self, x: Exact) -> (Float, i128) {
+  claim result.0 == @ieee_round(x.worth(), false)
   claim if @is_finite(result.0) {
     @worth(result.0) + exact.scaled(result.1, x.exponent) == x.worth()
   }
 
+  proof zero_is_nearest(self)
   if x.mantissa == 0 { return (zero, 0) }
 
   magnitude = x.mantissa.abs()
@@ -118,6 +128,10 @@ pub fn Format.round(self, x: Exact) -> (Float, i128) {
   }
 
   prove exact.scaled(signed, unit) + exact.scaled(error, x.exponent) == x.worth()
+  prove x.worth().abs() == exact.scaled(magnitude, x.exponent)
+    and x.worth() != 0
+    and (x.worth() < 0) == (x.mantissa < 0)
+  proof nearest_by_width(self, x.worth().abs(), magnitude, width, x.exponent, kept)
   (@pack(x.mantissa < 0, kept, unit), error)
 }
 
@@ -150,6 +164,7 @@ proof fn kept_bits_fit(
 fn shift_to_nearest(magnitude: i128, shift: Int) -> (i128, i128) {
   require 0 <= magnitude < i128(1) << 126
   claim is_quotient(magnitude, shift, result.0, result.1)
+  claim if shift > 0 { is_nearest_quotient(magnitude, 1 << shift, result.0) }
 
   if shift <= 0 { return (magnitude << -shift, 0) }
   if shift >= 127 {
@@ -165,10 +180,19 @@ fn shift_to_nearest(magnitude: i128, shift: Int) -> (i128, i128) {
 
 // Rounds x + y. If that's exactly zero, IEEE 754 takes its sign from the operands' signs.
 fn Format.round_sum(self, x: Exact, y: Exact, is_zero_negative: Bool) -> Rounded {
+  proved require x.is_short() and y.is_short()
+  claim result.result == @ieee_round(x.worth() + y.worth(), is_zero_negative)
   claim @accounts_for(result, x.worth() + y.worth())
 
   sum = exact.align(x, y)
   odd = sum.rounded_to_odd()
+  proof zero_is_nearest(self)
+  proof if sum.tail.mantissa != 0 {
+    odd_stands_in(self, odd, exact.bit_width(odd.mantissa.abs()), sum.worth())
+  }
+
+  prove (odd.worth() == 0) == (odd.mantissa == 0) and (odd.worth() < 0) == (odd.mantissa < 0)
+  prove @ieee_round(sum.worth(), is_zero_negative) == @ieee_round(odd.worth(), is_zero_negative)
   if odd.mantissa == 0 {
     return Rounded { result: @with_sign(zero, is_zero_negative), error: no_error }
   }
@@ -181,6 +205,7 @@ fn Format.round_sum(self, x: Exact, y: Exact, is_zero_negative: Bool) -> Rounded
 }
 
 pub fn Format.add(self, x: Float, y: Float) -> Rounded {
+  claim result.result == @ieee_add(x, y)
   claim @accounts_for(result, @worth(x) + @worth(y))
   claim if @is_finite(result.result) { @is_finite(x) and @is_finite(y) }
 
@@ -194,6 +219,7 @@ pub fn Format.add(self, x: Float, y: Float) -> Rounded {
 
 pub fn Format.multiply(self, a: Float, b: Float) -> Rounded {
   require @is_finite(a), @is_finite(b)
+  claim result.result == @ieee_multiply(a, b)
   claim @accounts_for(result, @product_worth(a, b))
 
   @round_sum(@product(a, b), exact.zero, @is_negative(a) != @is_negative(b))
@@ -202,6 +228,7 @@ pub fn Format.multiply(self, a: Float, b: Float) -> Rounded {
 // Returns a × b + total, rounded once.
 pub fn Format.multiply_add(self, a: Float, b: Float, total: Float) -> Rounded {
   require @is_finite(a), @is_finite(b)
+  claim result.result == @ieee_multiply_add(a, b, total)
   claim @accounts_for(result, @product_worth(a, b) + @worth(total))
   claim if @is_finite(result.result) { @is_finite(total) }
 

@@ -41,7 +41,33 @@ pub spec fn Format.ieee_round(self, answer: Int, is_zero_negative: Bool) -> Floa
   @with_sign(Float { bits: u64(@nearest(answer.abs(), 0)) }, is_negative)
 }
 
-// The two lemmas below check that definition against the standard's own words.
+// An infinity swallows anything finite. Opposite infinities make a NaN, and a NaN stays one.
+pub spec fn Format.ieee_add(self, x: Float, y: Float) -> Float {
+  opaque
+
+  if @is_finite(x) and @is_finite(y) {
+    return @ieee_round(@worth(x) + @worth(y), @is_negative(x) and @is_negative(y))
+  }
+
+  if @is_finite(x) { y } else if @is_finite(y) or x == y { x } else { @nan() }
+}
+
+// The factors are finite, here and below.
+pub spec fn Format.ieee_multiply(self, a: Float, b: Float) -> Float {
+  opaque
+
+  @ieee_round(@product_worth(a, b), @is_negative(a) != @is_negative(b))
+}
+
+pub spec fn Format.ieee_multiply_add(self, a: Float, b: Float, total: Float) -> Float {
+  opaque
+
+  if not @is_finite(total) { return total }
+  is_zero_negative = @is_negative(total) and @is_negative(a) != @is_negative(b)
+  @ieee_round(@product_worth(a, b) + @worth(total), is_zero_negative)
+}
+
+// The two lemmas below check `ieee_round` against the standard's own words.
 
 // No float is nearer to the answer than the one that's chosen, and a tie goes to the even one.
 pub proof fn no_float_is_nearer(format: Format, answer: Int, is_zero_negative: Bool, other: Float) {
