@@ -2,7 +2,7 @@
 // nearest float, with ties to even, and also returns exactly what its rounding lost.
 import ./exact { Aligned, Exact }
 
-part ieee, proofs/rounding
+part ieee, proofs/rounding, proofs/quick
 
 // `unit_exponent` is the exponent of the smallest subnormal number, and `digits` is how many
 // decimal digits it takes to tell any two floats apart.
@@ -240,16 +240,21 @@ pub fn Format.multiply_add(self, a: Float, b: Float, total: Float) -> Rounded {
 // The same as `add(total, x).result`, but several times faster in a long sum.
 pub inline fn Format.quick_add(self, total: Float, x: Float) -> Float {
   require @holds(total)
-  tested claim result == @add(total, x).result
+  claim result == @ieee_add(total, x)
 
   field = @exponent_field(total)
   x_field = @exponent_field(x)
   shift = field - x_field
   if x_field > 0 and 0 < shift < 63 and @is_finite(total) {
     magnitude = Int(x.bits & (@hidden_bit() - 1) | @hidden_bit())
-    mantissa = negated_if(@is_negative(total) != @is_negative(x), magnitude)
-    whole = mantissa >> shift
-    if @moved(total, whole, u64.wrap(mantissa) <<% (64 - shift)) is some(sum) { return sum }
+    amount = negated_if(@is_negative(total) != @is_negative(x), magnitude)
+    if @moved(total, amount, shift) is some(sum) {
+      proof normal_parts(self, x)
+      proof normal_parts(self, total)
+      prove @is_finite(x)
+      proof move_is_rounding(self, total, @worth(x), amount, shift, sum)
+      return sum
+    }
   }
 
   @add(total, x).result
@@ -258,21 +263,26 @@ pub inline fn Format.quick_add(self, total: Float, x: Float) -> Float {
 // The same as `multiply_add(a, b, total).result`, but several times faster in a long sum.
 pub inline fn Format.quick_multiply_add(self, a: Float, b: Float, total: Float) -> Float {
   require @is_finite(a), @is_finite(b), @holds(total)
-  tested claim result == @multiply_add(a, b, total).result
+  claim result == @ieee_multiply_add(a, b, total)
 
   a_field = @exponent_field(a)
   b_field = @exponent_field(b)
   if a_field > 0 and b_field > 0 and @exponent_field(total) > 0 and @is_finite(total) {
-    // The product's top 62 bits, the last of which is set if any below them are.
-    left = (a.bits <<% (63 - @fraction_bits)) | (u64(1) << 63)
-    right = (b.bits & (@hidden_bit() - 1) | @hidden_bit()) <<% (61 - @fraction_bits)
-    magnitude = Int(left.mul_high(right) | u64(left *% right != 0))
+    magnitude = @top_of_product(a, b)
     shift = @exponent_field(total) - a_field - b_field + 61 - 2 * @fraction_bits - @unit_exponent
     if 1 < shift < 63 {
       is_opposed = @is_negative(Float { bits: a.bits ^ b.bits ^ total.bits })
-      mantissa = negated_if(is_opposed, magnitude)
-      rest = u64.wrap(mantissa) <<% (64 - shift)
-      if @moved(total, mantissa >> shift, rest) is some(sum) { return sum }
+      amount = negated_if(is_opposed, magnitude)
+      if @moved(total, amount, shift) is some(sum) {
+        prove is_opposed == (@is_negative(total) != (@is_negative(a) != @is_negative(b))) by bits
+        proof normal_parts(self, a)
+        proof normal_parts(self, b)
+        proof normal_parts(self, total)
+        prove @unpack(total).exponent - shift == @top_exponent(a, b)
+        proof product_has_sign(self, a, b)
+        proof move_is_rounding(self, total, @product_worth(a, b), amount, shift, sum)
+        return sum
+      }
     }
   }
 
@@ -281,13 +291,59 @@ pub inline fn Format.quick_multiply_add(self, a: Float, b: Float, total: Float) 
 
 inline fn Format.exponent_field(self, x: Float) -> Int { Int(@magnitude_bits(x) >> @fraction_bits) }
 
+// Returns the top 62 bits of two normal floats' product. The last is set if any below them are.
+inline fn Format.top_of_product(self, a: Float, b: Float) -> Int {
+  proved require @exponent_field(a) > 0 and @exponent_field(b) > 0
+  claim 0 <= result and @is_top_of_product(a, b, result)
+
+  left = (a.bits <<% (63 - @fraction_bits)) | (u64(1) << 63)
+  right = (b.bits & (@hidden_bit() - 1) | @hidden_bit()) <<% (61 - @fraction_bits)
+  top = left.mul_high(right) | u64(left *% right != 0)
+
+  proof normal_parts(self, a)
+  proof normal_parts(self, b)
+  prove left == @steps_in(a) * (1 << (63 - @fraction_bits)) by { cases self }
+  prove right == @steps_in(b) * (1 << (61 - @fraction_bits)) by { cases self }
+  proof odd_high_half_stands_in(self, a, b, Int(left) * Int(right), top)
+  Int(top)
+}
+
 // Signs are as good as random, so this avoids a branch.
-inline fn negated_if(is_negated: Bool, n: Int) -> Int { (n ^ -Int(is_negated)) +% Int(is_negated) }
+inline fn negated_if(is_negated: Bool, n: Int) -> Int {
+  claim if n >= 0 {
+    result == if is_negated { -n } else { n }
+  }
+
+  (n ^ -Int(is_negated)) +% Int(is_negated)
+}
 
 // Between two powers of two, floats are evenly spaced and their bits count up. So this adds
-// whole + fraction / 2^64 ulps straight to the bits, or returns none if the exponent would change.
-inline fn Format.moved(self, total: Float, whole: Int, fraction: u64) -> Float? {
+// amount / 2^shift ulps straight to the bits, or returns none if the exponent would change.
+inline fn Format.moved(self, total: Float, amount: Int, shift: Int) -> Float? {
+  proved require @holds(total) and @is_normal(total) and 0 < shift < 63
+  claim if result is some(sum) { @is_moved(total, amount, shift, sum) }
+
+  whole = amount >> shift
   bits = total.bits +% u64.wrap(whole)
   if (bits ^ total.bits) >= @hidden_bit() { return none }
-  Float { bits: bits +% u64((fraction | (bits & 1)) > (u64(1) << 63)) }
+
+  fraction = u64.wrap(amount) <<% (64 - shift)
+  is_rounded_up = (fraction | (bits & 1)) > (u64(1) << 63)
+  sum = Float { bits: bits +% u64(is_rounded_up) }
+
+  spec one = 1 << @fraction_bits
+  spec floor = @steps_in(total) + whole
+  proof normal_parts(self, total)
+  proof fraction_is_remainder(amount, shift)
+  prove one <= floor < 2 * one and floor % 2 == bits % 2 by { cases self }
+  prove is_rounded_up == (fraction > 1 << 63 or (fraction == 1 << 63 and bits % 2 == 1))
+  prove @magnitude_bits(sum) == @magnitude_bits(total) + whole + Int(is_rounded_up)
+      and not @is_nan(sum)
+      and sum == @with_sign(sum, @is_negative(total)) by {
+    cases self
+  }
+
+  proof mul_monotonic(one, floor, 1 << shift)
+  proof mul_monotonic(floor + 1, 2 * one, 1 << shift)
+  sum
 }
