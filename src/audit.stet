@@ -2,6 +2,7 @@
 import big
 import ./exact { Exact }
 import ./float { Float, Format, Rounded }
+import ./ideal { Ideal }
 import ./replay { Machine }
 import ./scheme { Scheme }
 import ./terms { Terms }
@@ -47,6 +48,8 @@ Recorder is Machine {
   spec fn worth(self, sum: Partial) -> Int { @terms.format.worth(sum.value) }
   spec fn lost(self, log: Ledger) -> Int { log.lost() }
   spec fn total_before(self, index: Int) -> Int { @terms.total_before(index) }
+  spec fn ideal(self) -> Ideal { Ideal { terms: @terms, is_fused: @is_fused } }
+  spec fn value(self, sum: Partial) -> Float { sum.value }
 
   fn zero(self) -> Partial {
     Partial { value: float.zero, span: Span { count: 0, first: 0, last: 0 } }
@@ -165,6 +168,9 @@ pub fn exact_total(terms: Terms) -> big.Integer {
 
 // Replays the scheme, and keeps the `top` additions that lost the most.
 pub fn run(terms: Terms, scheme: Scheme, top: Size) -> Audit {
+  // It's the same result as the search's, which has the same claim.
+  claim result.result == ideal.result_of(terms, scheme)
+
   // Barring overflow, the result plus the recorded errors equals the exact total.
   claim if result.first_overflow is none {
     terms.format.worth(result.result)

@@ -1,10 +1,16 @@
 // Goes through a scheme's additions in order, and has a machine carry each one out. The search and
 // the audit share this code, so they can't disagree about what a scheme does.
+import ./float { Float }
+import ./ideal { Ideal }
 import ./scheme { Fold, Lanes, Order, Scheme, Threads, Tree }
+import ./terms { Terms }
 
 // A machine that accounts for its rounding says what its sums, its log and its terms are worth. If
 // none of its steps loses anything without logging it, then nor does any scheme. That holds
 // whatever the terms are worth, so every scheme adds each term exactly once.
+//
+// It also says which ideal machine it stands for. If each of its steps gives that one's bits, then
+// so does every scheme.
 pub trait Machine {
   type Sum: Plain  // A running total.
   type Log         // What the machine writes down as it goes.
@@ -13,14 +19,20 @@ pub trait Machine {
   spec lost(self, _log: Self.Log) -> Int { 0 }
   spec total_before(self, _index: Int) -> Int { 0 }
 
+  spec ideal(self) -> Ideal { Ideal { terms: Terms(:f64), is_fused: false } }
+  spec value(self, _sum: Self.Sum) -> Float { float.zero }
+
   zero(self) -> Self.Sum
+    claim @value(result) == float.zero
     claim @worth(result) == 0
 
   add_term(self, edit log: Self.Log, sum: Self.Sum, index: Int) -> Self.Sum
+    claim @value(result) == @ideal().add_term(@value(sum), index)
     claim @worth(result) + @lost(log)
       == @worth(sum) + @total_before(index + 1) - @total_before(index) + @lost(old log)
 
   add(self, edit log: Self.Log, left: Self.Sum, right: Self.Sum) -> Self.Sum
+    claim @value(result) == @ideal().add(@value(left), @value(right))
     claim @worth(result) + @lost(log) == @worth(left) + @worth(right) + @lost(old log)
 }
 
@@ -36,11 +48,14 @@ spec fn Machine.all_held(self, log: Self.Log, sums: [Self.Sum]) -> Int {
   sums.sum(sum => @worth(sum)) + @lost(log)
 }
 
+spec fn Machine.values(self, sums: [Self.Sum]) -> [Float] { sums.map(sum => @value(sum)) }
+
 const block_size = 128
 const block_lanes = Lanes { count: 8, fold: :pairs, leftovers: :scalar }
 
 // Adds up the first `count` terms. Whether to fuse is left to the machine.
 pub fn Machine.run(self, edit log: Self.Log, scheme: Scheme, count: Size) -> Self.Sum {
+  claim @value(result) == @ideal().run(scheme, count)
   claim @held(log, result) == @lost(old log) + @total(0, count)
 
   threads = scheme.threads else return @run_order(edit log, scheme.order, 0, count)
@@ -48,7 +63,9 @@ pub fn Machine.run(self, edit log: Self.Log, scheme: Scheme, count: Size) -> Sel
   var sums = List<Self.Sum>(), start = 0
   for thread in 0..threads.count {
     invariant @all_held(log, sums) == @lost(old log) + @total(0, start)
-    invariant if thread == threads.count { start == count }
+    invariant start == ideal.terms_before(threads, thread, count)
+    invariant @values(sums)
+      == range_list(0, thread).map(each => @ideal().share(scheme.order, threads, each, count))
 
     end = share_end(threads, thread, count)
     sums.push(@run_order(edit log, scheme.order, start, end))
@@ -59,6 +76,8 @@ pub fn Machine.run(self, edit log: Self.Log, scheme: Scheme, count: Size) -> Sel
 }
 
 fn share_end(threads: Threads, thread: Int, count: Size) -> Int {
+  claim if 0 <= thread < threads.count { result == ideal.terms_before(threads, thread + 1, count) }
+
   finished = thread + 1
   if finished == threads.count { return count }
 
@@ -72,6 +91,7 @@ fn share_end(threads: Threads, thread: Int, count: Size) -> Int {
 
 fn Machine.run_order(self, edit log: Self.Log, order: Order, start: Int, end: Int) -> Self.Sum {
   require 0 <= start <= end
+  claim @value(result) == @ideal().in_order(order, start, end)
   claim @held(log, result) == @lost(old log) + @total(start, end)
 
   match order {
@@ -90,6 +110,7 @@ fn Machine.add_forward(
   end: Int,
 ) -> Self.Sum {
   require start <= end
+  claim @value(result) == @ideal().forward(@value(first), start, end)
   claim @held(log, result) == @held(old log, first) + @total(start, end)
 
   var sum = first
@@ -100,6 +121,7 @@ fn Machine.add_forward(
 
 fn Machine.run_backward(self, edit log: Self.Log, start: Int, end: Int) -> Self.Sum {
   require start <= end
+  claim @value(result) == @ideal().backward(start, end)
   claim @held(log, result) == @lost(old log) + @total(start, end)
 
   var sum = @zero()
@@ -110,6 +132,7 @@ fn Machine.run_backward(self, edit log: Self.Log, start: Int, end: Int) -> Self.
 
 fn Machine.run_pairwise(self, edit log: Self.Log, tree: Tree, start: Int, end: Int) -> Self.Sum {
   require 0 <= start <= end
+  claim @value(result) == @ideal().pairwise(tree, start, end)
   claim @held(log, result) == @lost(old log) + @total(start, end)
 
   size = end - start
@@ -126,6 +149,9 @@ fn Machine.run_pairwise(self, edit log: Self.Log, tree: Tree, start: Int, end: I
 }
 
 fn left_size(tree: Tree, size: Size) -> Int {
+  claim if size > 2 { result == ideal.cut(tree, size) }
+
+  proof if size > 2 { power_below_is_top_bit(size, u64(size - 1).bit_width()) }
   match tree {
     :topdown => size / 2
     :bottomup => 1 << (u64(size - 1).bit_width() - 1)
@@ -133,16 +159,35 @@ fn left_size(tree: Tree, size: Size) -> Int {
   }
 }
 
+proof fn power_below_is_top_bit(size: Int, width: Int) {
+  require width > 0, 1 << (width - 1) < size <= 1 << width
+  decreases width
+  claim ideal.power_of_two_below(size) == 1 << (width - 1)
+
+  if width > 1 {
+    shift_of_sum(1, width - 1)
+    shift_of_sum(1, width - 2)
+    power_below_is_top_bit((size + 1) / 2, width - 1)
+  }
+}
+
 fn Machine.run_lanes(self, edit log: Self.Log, lanes: Lanes, start: Int, end: Int) -> Self.Sum {
   require 0 <= start <= end
+  claim @value(result) == @ideal().in_lanes(lanes, start, end)
   claim @held(log, result) == @lost(old log) + @total(start, end)
 
   var sums = List.filled(lanes.count, @zero()), next = start
   while end - next >= sums.size {
+    invariant sums.size == lanes.count
+      and start <= next <= end
+      and (next - start) % lanes.count == 0
+    invariant @values(sums) == @ideal().full_rounds(lanes.count, start, next)
+
     @add_round(edit log, edit sums, next, sums.size)
     next += sums.size
   }
 
+  prove end - next == (end - start) % lanes.count
   if lanes.leftovers == :narrow { @halve(edit log, edit sums) }
   last_round = match lanes.leftovers {
     :scalar => 0
@@ -163,16 +208,19 @@ inline fn Machine.add_round(
   start: Int,
   count: Size,
 ) {
+  claim @values(sums) == @ideal().with_round(@values(old sums), start, count)
   claim @all_held(log, sums) == @all_held(old log, old sums) + @total(start, start + count)
 
   for lane in 0..count { sums[lane] = @add_term(edit log, sums[lane], start + lane) }
 }
 
 fn Machine.fold(self, edit log: Self.Log, take parts: List<Self.Sum>, how: Fold) -> Self.Sum {
+  claim @value(result) == @ideal().fold(@values(old parts), how)
   claim @held(log, result) == @all_held(old log, old parts)
 
   var sums = parts
   while sums.size > 1 {
+    invariant @ideal().fold(@values(sums), how) == @ideal().fold(@values(old parts), how)
     invariant @all_held(log, sums) == @all_held(old log, old parts)
 
     match how {
@@ -186,10 +234,12 @@ fn Machine.fold(self, edit log: Self.Log, take parts: List<Self.Sum>, how: Fold)
 }
 
 fn Machine.join_all(self, edit log: Self.Log, edit sums: List<Self.Sum>) {
+  claim @values(sums) == [@ideal().fold(@values(old sums), :serial)]
   claim @all_held(log, sums) == @all_held(old log, old sums)
 
   var sum = sums[0]
   for index in 1..sums.size {
+    invariant @value(sum) == @ideal().fold(@values(sums)[..index], :serial)
     invariant @held(log, sum) == @all_held(old log, sums[..index])
 
     sum = @add(edit log, sum, sums[index])
@@ -199,10 +249,12 @@ fn Machine.join_all(self, edit log: Self.Log, edit sums: List<Self.Sum>) {
 }
 
 fn Machine.join_neighbors(self, edit log: Self.Log, edit sums: List<Self.Sum>) {
+  claim @values(sums) == @ideal().paired(@values(old sums))
   claim @all_held(log, sums) == @all_held(old log, old sums)
 
   var joined = List<Self.Sum>()
   for pair in 0..sums.size / 2 {
+    invariant @values(joined) == @ideal().paired(@values(sums))[..pair]
     invariant @all_held(log, joined) == @all_held(old log, sums[..2 * pair])
 
     joined.push(@add(edit log, sums[2 * pair], sums[2 * pair + 1]))
@@ -214,6 +266,7 @@ fn Machine.join_neighbors(self, edit log: Self.Log, edit sums: List<Self.Sum>) {
 
 // Adds the upper half onto the lower, which keeps the middle one if there is one.
 fn Machine.halve(self, edit log: Self.Log, edit sums: List<Self.Sum>) {
+  claim @values(sums) == @ideal().halved(@values(old sums))
   claim @all_held(log, sums) == @all_held(old log, old sums)
 
   upper = sums.split_off(sums.size - sums.size / 2)

@@ -1,6 +1,7 @@
 // Replays every scheme, and finds the ones that give a reported result.
 import parallel
 import ./float { Float, Format }
+import ./ideal { Ideal }
 import ./replay { Machine }
 import ./scheme { Scheme }
 import ./terms { Terms }
@@ -16,6 +17,9 @@ type Calculator { terms: read Terms, is_fused: Bool }
 type NoLog {}
 
 Calculator is Machine {
+  spec fn ideal(self) -> Ideal { Ideal { terms: @terms, is_fused: @is_fused } }
+  spec fn value(self, sum: Float) -> Float { sum }
+
   fn zero(self) -> Float { float.zero }
 
   // Naming the format makes its masks and shifts constants in the hot loop.
@@ -38,12 +42,18 @@ inline fn Calculator.add_term_as(self, format: Format, sum: Float, index: Int) -
 }
 
 pub fn result_of(terms: Terms, scheme: Scheme) -> Float {
+  claim result == ideal.result_of(terms, scheme)
+
   var log = NoLog {}
   calculator = Calculator { terms, is_fused: scheme.is_fused }
   calculator.run(edit log, scheme, terms.count())
 }
 
 pub fn try_all(terms: Terms, schemes: [Scheme]) -> List<Trial> {
+  // Every scheme is tried, and gives the bits that an IEEE 754 machine would.
+  claim result.map(trial => trial.scheme) == schemes
+  claim every trial in result { trial.result == ideal.result_of(terms, trial.scheme) }
+
   parallel.map(schemes, scheme => Trial { scheme, result: result_of(terms, scheme) })
 }
 
