@@ -26,21 +26,33 @@ pub data Audit {
   first_overflow: Overflow?,
 }
 
-data Partial { value: Float, span: Span }
+// `overflows` is for the proof. It's how many of them made the value an infinity or a NaN.
+data Partial { value: Float, span: Span, overflows: ProofOnly<Count> }
 
 type Recorder { terms: read Terms, is_fused: Bool }
 
-// `spilled` is for the proof. It's what went missing because of an overflow.
+// The last two fields are for the proof. `spilled` is what went missing because of the overflows.
 type Ledger {
   additions: Total,
   products: Total,
   worst: Worst,
   first_overflow: Overflow? = none,
+  overflows: ProofOnly<Count> = proof_only(Count { count: 0 }),
   spilled: ProofOnly<Grains> = proof_only(Grains { count: 0 }),
 }
+  claim @overflows.count >= 0 and (@first_overflow is none) == (@overflows.count == 0)
   claim @first_overflow is not none or @spilled.count == 0
 
 spec data Grains { count: Int }
+spec data Count { count: Int }
+
+fn Partial.of(value: Float, span: Span) -> Partial {
+  Partial { value, span, overflows: proof_only(Count { count: 0 }) }
+}
+
+spec fn Partial.overflow_count(self, format: Format) -> Int {
+  if format.is_finite(@value) { 0 } else { max(@overflows.count, 1) }
+}
 
 spec fn Ledger.lost(self) -> Int { @additions.worth() + @products.worth() + @spilled.count }
 
@@ -50,15 +62,15 @@ Recorder is Machine {
   spec fn total_before(self, index: Int) -> Int { @terms.total_before(index) }
   spec fn ideal(self) -> Ideal { Ideal { terms: @terms, is_fused: @is_fused } }
   spec fn value(self, sum: Partial) -> Float { sum.value }
+  spec fn overflows_behind(self, sum: Partial) -> Int { sum.overflow_count(@terms.format) }
+  spec fn overflows_logged(self, log: Ledger) -> Int { log.overflows.count }
 
-  fn zero(self) -> Partial {
-    Partial { value: float.zero, span: Span { count: 0, first: 0, last: 0 } }
-  }
+  fn zero(self) -> Partial { Partial.of(float.zero, Span { count: 0, first: 0, last: 0 }) }
 
   fn add_term(self, edit log: Ledger, sum: Partial, index: Int) -> Partial {
     term = Span { count: 1, first: index, last: index }
     if not @is_fused {
-      addend = Partial { value: @addend(edit log, index), span: term }
+      addend = Partial.of(@addend(edit log, index), term)
       return @add(edit log, sum, addend)
     }
 
@@ -66,12 +78,21 @@ Recorder is Machine {
     rounded = @terms.format.multiply_add(factors.left, factors.right, sum.value)
     spec answer = Grains { count: @worth(sum) + @terms.worth(index) }
     log.record_addition(@terms.format, sum.span, term, rounded, proof_only(answer))
+    spec overflows = Count { count: @overflows_behind(sum) + 1 }
+    Partial {
+      value: rounded.result,
+      span: joined(sum.span, term),
+      overflows: proof_only(overflows),
+    }
   }
 
   fn add(self, edit log: Ledger, left: Partial, right: Partial) -> Partial {
     rounded = @terms.format.add(left.value, right.value)
     spec answer = Grains { count: @worth(left) + @worth(right) }
     log.record_addition(@terms.format, left.span, right.span, rounded, proof_only(answer))
+    spec overflows = Count { count: @overflows_behind(left) + @overflows_behind(right) + 1 }
+    span = joined(left.span, right.span)
+    Partial { value: rounded.result, span, overflows: proof_only(overflows) }
   }
 }
 
@@ -101,9 +122,10 @@ fn Ledger.record_addition(
   right: Span,
   rounded: Rounded,
   answer: ProofOnly<Grains>,
-) -> Partial {
+) {
   proved require format.accounts_for(rounded, answer.count)
-  claim format.worth(result.value) + @lost() == answer.count + old @lost()
+  claim format.worth(rounded.result) + @lost() == answer.count + old @lost()
+  claim @overflows.count == old @overflows.count + Int(not format.is_finite(rounded.result))
 
   if format.is_finite(rounded.result) {
     @additions.add(rounded.error.head)
@@ -116,12 +138,11 @@ fn Ledger.record_addition(
     spec spilled = Grains { count: answer.count - format.worth(rounded.result) }
     @record_overflow(:addition(left, right), proof_only(spilled))
   }
-
-  Partial { value: rounded.result, span: joined(left, right) }
 }
 
 fn Ledger.record_overflow(edit self, place: Overflow, spilled: ProofOnly<Grains>) {
   if @first_overflow is none { @first_overflow = place }
+  @overflows = proof_only(Count { count: @overflows.count + 1 })
   @spilled = proof_only(Grains { count: @spilled.count + spilled.count })
 }
 
@@ -170,6 +191,9 @@ pub fn exact_total(terms: Terms) -> big.Integer {
 pub fn run(terms: Terms, scheme: Scheme, top: Size) -> Audit {
   // It's the same result as the search's, which has the same claim.
   claim result.result == ideal.result_of(terms, scheme)
+
+  // An overflow is recorded just when the result is an infinity or a NaN.
+  claim (result.first_overflow is none) == terms.format.is_finite(result.result)
 
   // Barring overflow, the result plus the recorded errors equals the exact total.
   claim if result.first_overflow is none {

@@ -18,6 +18,8 @@ pub data Reported { value: Float, few_digits: Int? }
 
 // Reads a term or a factor. A decimal becomes the nearest float, as it did in the user's program.
 pub fn read_input(format: Format, word: Str) -> Float {
+  claim if succeeds { format.is_finite(result) }
+
   value = read(format, word)
   if not format.is_finite(value) { fail Problem.not_finite }
   value

@@ -10,7 +10,7 @@ import ./terms { Terms }
 // whatever the terms are worth, so every scheme adds each term exactly once.
 //
 // It also says which ideal machine it stands for. If each of its steps gives that one's bits, then
-// so does every scheme.
+// so does every scheme. Likewise, the overflows in its log are just those that led to its result.
 pub trait Machine {
   type Sum: Plain  // A running total.
   type Log         // What the machine writes down as it goes.
@@ -22,18 +22,26 @@ pub trait Machine {
   spec ideal(self) -> Ideal { Ideal { terms: Terms(:f64), is_fused: false } }
   spec value(self, _sum: Self.Sum) -> Float { float.zero }
 
+  spec overflows_behind(self, _sum: Self.Sum) -> Int { 0 }
+  spec overflows_logged(self, _log: Self.Log) -> Int { 0 }
+
   zero(self) -> Self.Sum
     claim @value(result) == float.zero
     claim @worth(result) == 0
+    claim @overflows_behind(result) == 0
 
   add_term(self, edit log: Self.Log, sum: Self.Sum, index: Int) -> Self.Sum
     claim @value(result) == @ideal().add_term(@value(sum), index)
     claim @worth(result) + @lost(log)
       == @worth(sum) + @total_before(index + 1) - @total_before(index) + @lost(old log)
+    claim @overflows_behind(result) - @overflows_logged(log)
+      == @overflows_behind(sum) - @overflows_logged(old log)
 
   add(self, edit log: Self.Log, left: Self.Sum, right: Self.Sum) -> Self.Sum
     claim @value(result) == @ideal().add(@value(left), @value(right))
     claim @worth(result) + @lost(log) == @worth(left) + @worth(right) + @lost(old log)
+    claim @overflows_behind(result) - @overflows_logged(log)
+      == @overflows_behind(left) + @overflows_behind(right) - @overflows_logged(old log)
 }
 
 // The exact total of the terms in start..end.
@@ -48,6 +56,15 @@ spec fn Machine.all_held(self, log: Self.Log, sums: [Self.Sum]) -> Int {
   sums.sum(sum => @worth(sum)) + @lost(log)
 }
 
+// The overflows behind one running total, or several, less those in the log.
+pub spec fn Machine.unlogged(self, log: Self.Log, sum: Self.Sum) -> Int {
+  @overflows_behind(sum) - @overflows_logged(log)
+}
+
+spec fn Machine.all_unlogged(self, log: Self.Log, sums: [Self.Sum]) -> Int {
+  sums.sum(sum => @overflows_behind(sum)) - @overflows_logged(log)
+}
+
 spec fn Machine.values(self, sums: [Self.Sum]) -> [Float] { sums.map(sum => @value(sum)) }
 
 const block_size = 128
@@ -57,12 +74,14 @@ const block_lanes = Lanes { count: 8, fold: :pairs, leftovers: :scalar }
 pub fn Machine.run(self, edit log: Self.Log, scheme: Scheme, count: Size) -> Self.Sum {
   claim @value(result) == @ideal().run(scheme, count)
   claim @held(log, result) == @lost(old log) + @total(0, count)
+  claim @unlogged(log, result) == -@overflows_logged(old log)
 
   threads = scheme.threads else return @run_order(edit log, scheme.order, 0, count)
 
   var sums = List<Self.Sum>(), start = 0
   for thread in 0..threads.count {
     invariant @all_held(log, sums) == @lost(old log) + @total(0, start)
+    invariant @all_unlogged(log, sums) == -@overflows_logged(old log)
     invariant start == ideal.terms_before(threads, thread, count)
     invariant @values(sums)
       == range_list(0, thread).map(each => @ideal().share(scheme.order, threads, each, count))
@@ -93,6 +112,7 @@ fn Machine.run_order(self, edit log: Self.Log, order: Order, start: Int, end: In
   require 0 <= start <= end
   claim @value(result) == @ideal().in_order(order, start, end)
   claim @held(log, result) == @lost(old log) + @total(start, end)
+  claim @unlogged(log, result) == -@overflows_logged(old log)
 
   match order {
     :sequential => @add_forward(edit log, @zero(), start, end)
@@ -112,6 +132,7 @@ fn Machine.add_forward(
   require start <= end
   claim @value(result) == @ideal().forward(@value(first), start, end)
   claim @held(log, result) == @held(old log, first) + @total(start, end)
+  claim @unlogged(log, result) == @unlogged(old log, first)
 
   var sum = first
   for index in start..end { sum = @add_term(edit log, sum, index) }
@@ -123,6 +144,7 @@ fn Machine.run_backward(self, edit log: Self.Log, start: Int, end: Int) -> Self.
   require start <= end
   claim @value(result) == @ideal().backward(start, end)
   claim @held(log, result) == @lost(old log) + @total(start, end)
+  claim @unlogged(log, result) == -@overflows_logged(old log)
 
   var sum = @zero()
   for index in reverse start..end { sum = @add_term(edit log, sum, index) }
@@ -134,6 +156,7 @@ fn Machine.run_pairwise(self, edit log: Self.Log, tree: Tree, start: Int, end: I
   require 0 <= start <= end
   claim @value(result) == @ideal().pairwise(tree, start, end)
   claim @held(log, result) == @lost(old log) + @total(start, end)
+  claim @unlogged(log, result) == -@overflows_logged(old log)
 
   size = end - start
   if tree == :blocked and size <= block_size {
@@ -175,6 +198,7 @@ fn Machine.run_lanes(self, edit log: Self.Log, lanes: Lanes, start: Int, end: In
   require 0 <= start <= end
   claim @value(result) == @ideal().in_lanes(lanes, start, end)
   claim @held(log, result) == @lost(old log) + @total(start, end)
+  claim @unlogged(log, result) == -@overflows_logged(old log)
 
   var sums = List.filled(lanes.count, @zero()), next = start
   while end - next >= sums.size {
@@ -210,6 +234,7 @@ inline fn Machine.add_round(
 ) {
   claim @values(sums) == @ideal().with_round(@values(old sums), start, count)
   claim @all_held(log, sums) == @all_held(old log, old sums) + @total(start, start + count)
+  claim @all_unlogged(log, sums) == @all_unlogged(old log, old sums)
 
   for lane in 0..count { sums[lane] = @add_term(edit log, sums[lane], start + lane) }
 }
@@ -217,11 +242,13 @@ inline fn Machine.add_round(
 fn Machine.fold(self, edit log: Self.Log, take parts: List<Self.Sum>, how: Fold) -> Self.Sum {
   claim @value(result) == @ideal().fold(@values(old parts), how)
   claim @held(log, result) == @all_held(old log, old parts)
+  claim @unlogged(log, result) == @all_unlogged(old log, old parts)
 
   var sums = parts
   while sums.size > 1 {
     invariant @ideal().fold(@values(sums), how) == @ideal().fold(@values(old parts), how)
     invariant @all_held(log, sums) == @all_held(old log, old parts)
+    invariant @all_unlogged(log, sums) == @all_unlogged(old log, old parts)
 
     match how {
       :serial => @join_all(edit log, edit sums)
@@ -236,11 +263,13 @@ fn Machine.fold(self, edit log: Self.Log, take parts: List<Self.Sum>, how: Fold)
 fn Machine.join_all(self, edit log: Self.Log, edit sums: List<Self.Sum>) {
   claim @values(sums) == [@ideal().fold(@values(old sums), :serial)]
   claim @all_held(log, sums) == @all_held(old log, old sums)
+  claim @all_unlogged(log, sums) == @all_unlogged(old log, old sums)
 
   var sum = sums[0]
   for index in 1..sums.size {
     invariant @value(sum) == @ideal().fold(@values(sums)[..index], :serial)
     invariant @held(log, sum) == @all_held(old log, sums[..index])
+    invariant @unlogged(log, sum) == @all_unlogged(old log, sums[..index])
 
     sum = @add(edit log, sum, sums[index])
   }
@@ -251,11 +280,13 @@ fn Machine.join_all(self, edit log: Self.Log, edit sums: List<Self.Sum>) {
 fn Machine.join_neighbors(self, edit log: Self.Log, edit sums: List<Self.Sum>) {
   claim @values(sums) == @ideal().paired(@values(old sums))
   claim @all_held(log, sums) == @all_held(old log, old sums)
+  claim @all_unlogged(log, sums) == @all_unlogged(old log, old sums)
 
   var joined = List<Self.Sum>()
   for pair in 0..sums.size / 2 {
     invariant @values(joined) == @ideal().paired(@values(sums))[..pair]
     invariant @all_held(log, joined) == @all_held(old log, sums[..2 * pair])
+    invariant @all_unlogged(log, joined) == @all_unlogged(old log, sums[..2 * pair])
 
     joined.push(@add(edit log, sums[2 * pair], sums[2 * pair + 1]))
   }
@@ -268,6 +299,7 @@ fn Machine.join_neighbors(self, edit log: Self.Log, edit sums: List<Self.Sum>) {
 fn Machine.halve(self, edit log: Self.Log, edit sums: List<Self.Sum>) {
   claim @values(sums) == @ideal().halved(@values(old sums))
   claim @all_held(log, sums) == @all_held(old log, old sums)
+  claim @all_unlogged(log, sums) == @all_unlogged(old log, old sums)
 
   upper = sums.split_off(sums.size - sums.size / 2)
   for index, sum in upper { sums[index] = @add(edit log, sums[index], sum) }

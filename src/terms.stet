@@ -14,6 +14,9 @@ pub type Terms {
   pub readonly factors: List<Factors> = [],
 }
   claim @factors.is_empty() or @factors.size == @addends.size
+  claim if @factors.is_empty() {
+    every term in @addends { @format.is_finite(term) }
+  }
   claim every index, pair in @factors {
     @addends[index] == @format.ieee_multiply(pair.left, pair.right)
   }
