@@ -34,6 +34,6 @@
   `-narrow`, where the lanes fill 128, 256 or 512 bits or were given by `--lanes`.
 - Errors are shown for each result's first match, or else for the nearest replay, marked as no match.
   A replay that overflowed shows where it first did, in place of its errors.
-- What's "lost" is the exact answer minus the rounded one. Losses are ranked by size, to 120 bits, with
+- What's "lost" is the exact answer minus the rounded one. Losses are ranked by their exact size, with
   the earlier first in a tie. The errors of unfused products are shown only as a total.
 - Terms are numbered from 1, leaving out blank lines and comments.

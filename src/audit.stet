@@ -1,6 +1,6 @@
 // Replays one scheme while recording every rounding error.
 import big
-import ./exact { Exact }
+import ./exact { Aligned }
 import ./float { Float, Format, Rounded }
 import ./ideal { Ideal }
 import ./replay { Machine }
@@ -11,8 +11,8 @@ import ./total { Total }
 // Which terms are in a running total: `count` of those from `first` to `last`, counting from 0.
 pub data Span { count: Int, first: Int, last: Int }
 
-// An addition that was rounded. `lost` is its exact answer minus its result, to at least 120 bits.
-pub data Loss { left: Span, right: Span, result: Float, lost: Exact }
+// An addition that was rounded. `lost` is its exact answer minus its result.
+pub data Loss { left: Span, right: Span, result: Float, lost: Aligned }
 
 pub type Overflow = product(index: Int) | addition(left: Span, right: Span)
 
@@ -130,8 +130,8 @@ fn Ledger.record_addition(
   if format.is_finite(rounded.result) {
     @additions.add(rounded.error.head)
     @additions.add(rounded.error.tail)
-    lost = exact.align(rounded.error.head, rounded.error.tail).rounded_to_odd()
-    if lost.mantissa != 0 {
+    lost = exact.align(rounded.error.head, rounded.error.tail)
+    if lost.head.mantissa != 0 {
       @worst.offer(Loss { left, right, result: rounded.result, lost })
     }
   } else {
@@ -153,28 +153,30 @@ fn joined(a: Span, b: Span) -> Span {
 }
 
 // Keeps the `limit` largest losses. It gathers up to twice as many between sorts, and `cutoff` is
-// the rank that a loss has to beat to be worth gathering.
-type Worst { limit: Size, offered: Size = 0, losses: List<Loss> = [], cutoff: (Int, i128)? = none }
+// what a loss has to beat to be worth gathering.
+type Worst { limit: Size, offered: Size = 0, losses: List<Loss> = [], cutoff: Aligned? = none }
 
-// A larger loss has a lower rank, whatever its sign.
-fn rank(lost: Exact) -> (Int, i128) {
-  magnitude = lost.mantissa.abs()
-  (-lost.top(), -(magnitude << (127 - exact.bit_width(magnitude))))
+// Compares two amounts exactly, whatever their signs. Few losses are long enough to have a tail.
+fn is_larger(a: Aligned, b: Aligned) -> Bool {
+  claim result == (a.worth().abs() > b.worth().abs())
+
+  if a.tail.mantissa == 0 and b.tail.mantissa == 0 { return a.head.is_larger_than(b.head) }
+  total.grains_in(a).abs().compare(total.grains_in(b).abs()) > 0
 }
 
 fn Worst.offer(edit self, loss: Loss) {
   @offered += 1
-  if @cutoff is some(cutoff) and rank(loss.lost) >= cutoff { return }
+  if @cutoff is some(cutoff) and not is_larger(loss.lost, cutoff) { return }
 
   @losses.push(loss)
   if @losses.size > 2 * @limit {
     @trim()
-    @cutoff = @losses.last().map(last => rank(last.lost))
+    @cutoff = @losses.last().map(last => last.lost)
   }
 }
 
 fn Worst.trim(edit self) {
-  @losses.sort_by(loss => rank(loss.lost))
+  @losses.sort_with((a, b) => is_larger(a.lost, b.lost))
   @losses.truncate(@limit)
 }
 

@@ -1,6 +1,7 @@
 import ./catalog
 import ./float { Format }
-import ./helpers { exact_units, float_units, from_hardware, terms_of }
+import ./helpers { aligned_units, float_units, from_hardware, terms_of }
+import ./scheme { Lanes, Order }
 import ./search
 
 type TermCount = Int where 1 <= it <= 40
@@ -53,7 +54,7 @@ test "the table has the largest losses, largest first" (
   whole = run(terms, scheme, 1000)
   expect whole.worst.size == whole.rounded_additions
 
-  sizes = whole.worst.map(loss => exact_units(loss.lost).abs())
+  sizes = whole.worst.map(loss => aligned_units(loss.lost).abs())
   for index in 1..sizes.size { expect sizes[index - 1].compare(sizes[index]) >= 0 }
   for top in [0, 1, 4] {
     expect run(terms, scheme, top).worst == whole.worst.first_items(top)
@@ -63,7 +64,7 @@ test "the table has the largest losses, largest first" (
 test "each loss says where it happened, and ties keep their order" {
   audit = run(terms_of(:f64, "1e17\n1\n-3\n3\n-1e17"), Scheme { order: :sequential }, 5)
   expect audit.worst.map(loss => (loss.left.count, loss.right.first)) == [(2, 2), (3, 3), (1, 1)]
-  expect audit.worst.map(loss => exact_units(loss.lost))
+  expect audit.worst.map(loss => aligned_units(loss.lost))
     == [-3.0, 3.0, 1.0].map(lost => float_units(:f64, from_hardware(:f64, lost)))
 }
 
@@ -77,4 +78,11 @@ test "fusing moves a product's error into its addition, and can avoid an overflo
   large = terms_of(:f64, "-1e308 1\n1e308 2")
   expect run(large, Scheme { order: :sequential }, 5).first_overflow == :product(1)
   expect run(large, Scheme { order: :sequential, is_fused: true }, 5).first_overflow is none
+}
+
+test "losses that differ only after hundreds of bits are still ranked by size" {
+  // Both lanes lose the same rounding of 0.1 × -0.1, and also the tiny total that they had.
+  terms = terms_of(:f64, "1e-300 1\n2e-300 1\n0.1 -0.1\n0.1 -0.1")
+  order = Order.lanes(Lanes { count: 2, fold: :halves, leftovers: :scalar })
+  expect run(terms, Scheme { order, is_fused: true }, 1).worst.map(loss => loss.right.first) == [3]
 }

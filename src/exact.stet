@@ -42,6 +42,38 @@ pub fn bit_width(magnitude: i128) -> Int {
 // Returns the exponent of the lowest power of two that's above the number's magnitude.
 pub fn Exact.top(self) -> Int { @exponent + bit_width(@mantissa.abs()) }
 
+// Compares two numbers' sizes, whatever their signs.
+pub fn Exact.is_larger_than(self, other: Exact) -> Bool {
+  claim result == (@worth().abs() > other.worth().abs())
+
+  (mine, theirs) = (@mantissa.abs(), other.mantissa.abs())
+  proof size_is_below_top(self, bit_width(mine))
+  proof size_is_below_top(other, bit_width(theirs))
+  if mine == 0 or theirs == 0 { return mine > theirs }
+
+  proof if @top() > other.top() { rescale(1, @top() - 1, other.top()) }
+  proof if @top() < other.top() { rescale(1, other.top() - 1, @top()) }
+  if @top() != other.top() { return @top() > other.top() }
+
+  unit = min(@exponent, other.exponent)
+  proof rescale(mine, @exponent, unit)
+  proof rescale(theirs, other.exponent, unit)
+  mine << (@exponent - unit) > theirs << (other.exponent - unit)
+}
+
+proof fn size_is_below_top(x: Exact, width: Int) {
+  spec magnitude = Int(x.mantissa).abs()
+
+  require width >= 0, magnitude < 1 << width
+  require magnitude == 0 or (width > 0 and magnitude >= 1 << (width - 1))
+
+  claim x.worth().abs() == scaled(magnitude, x.exponent) < scaled(1, x.exponent + width)
+  claim if magnitude > 0 { x.worth().abs() >= scaled(1, x.exponent + width - 1) }
+
+  rescale(1, x.exponent + width, x.exponent)
+  if width > 0 { rescale(1, x.exponent + width - 1, x.exponent) }
+}
+
 pub fn Exact.times(self, other: Exact) -> Exact {
   Exact { mantissa: @mantissa * other.mantissa, exponent: @exponent + other.exponent }
 }

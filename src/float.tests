@@ -1,11 +1,10 @@
 import big
 import random
-import ./helpers { awkward_float, exact_units, float_units, from_hardware, product_units }
+import ./helpers { aligned_units, awkward_float, float_units, from_hardware, product_units }
 
 fn is_balanced(format: Format, rounded: Rounded, answer: big.Integer) -> Bool {
   if not format.is_finite(rounded.result) { return true }
-  error = exact_units(rounded.error.head).add(exact_units(rounded.error.tail))
-  float_units(format, rounded.result).add(error) == answer
+  float_units(format, rounded.result).add(aligned_units(rounded.error)) == answer
 }
 
 // Checks all three operations' bits against the processor's, and their errors against big integers.

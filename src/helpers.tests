@@ -1,7 +1,7 @@
 // What the tests compare the program with: the processor's own floats, and big integers.
 import big
 import random
-import ./exact { Exact }
+import ./exact { Aligned, Exact }
 import ./float { Float, Format }
 import ./terms { Terms }
 
@@ -39,16 +39,16 @@ fn whole(format: Format, x: Float) -> big.Integer {
   mantissa.shl(exponent + 1074).shr(53)
 }
 
-// The three functions below count in units of 2^-2148, the smallest product of two floats.
+// The four functions below count in units of 2^-2148, the smallest product of two floats.
 pub fn product_units(format: Format, a: Float, b: Float) -> big.Integer {
   whole(format, a).mul(whole(format, b))
 }
 
 pub fn float_units(format: Format, x: Float) -> big.Integer { whole(format, x).shl(1074) }
 
-pub fn exact_units(x: Exact) -> big.Integer {
-  big.Integer.from_i128(x.mantissa).shl(x.exponent + 2148)
-}
+pub fn aligned_units(x: Aligned) -> big.Integer { exact_units(x.head).add(exact_units(x.tail)) }
+
+fn exact_units(x: Exact) -> big.Integer { big.Integer.from_i128(x.mantissa).shl(x.exponent + 2148) }
 
 // Returns a finite float within `spread` powers of two of 2^exponent, or else at the end of the
 // format's range. Its fraction often has long runs of equal bits, which cause ties and carries.

@@ -156,7 +156,7 @@ fn loss_table(format: Format, record: Audit) -> Text {
 
   var rows: List<List<Text>> = [["lost most", "by adding", "to", "which gave"]]
   for loss in record.worst {
-    lost = signed(total.grains_of(loss.lost))
+    lost = signed(total.grains_in(loss.lost))
     rows.push([lost, span_text(loss.right), span_text(loss.left), show.number(format, loss.result)])
   }
 

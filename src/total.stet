@@ -1,7 +1,7 @@
 // Adds up floats, products and rounding errors with no loss. A total comes out as a big integer
 // that counts grains.
 import big
-import ./exact { Exact, grain_exponent }
+import ./exact { Aligned, Exact, grain_exponent }
 
 // The exponent of the largest product's last bit.
 const max_exponent = 1942
@@ -64,4 +64,10 @@ pub fn grains_of(x: Exact) -> big.Integer {
 
   proof power_is_shift(x.exponent - grain_exponent)
   big.Integer.from_i128(x.mantissa).shl(x.exponent - grain_exponent)
+}
+
+pub fn grains_in(sum: Aligned) -> big.Integer {
+  claim result.value() == sum.worth()
+
+  grains_of(sum.head).add(grains_of(sum.tail))
 }
