@@ -1,22 +1,18 @@
 // Replays one scheme while recording every rounding error.
 import big
-import ./exact { Aligned }
+import ./exact
 import ./float { Float, Format, Rounded }
 import ./ideal { Ideal }
+import ./loss { Loss, Span, Worst }
 import ./replay { Machine }
 import ./scheme { Scheme }
 import ./terms { Terms }
 import ./total { Total }
 
-// Which terms are in a running total: `count` of those from `first` to `last`, counting from 0.
-pub data Span { count: Int, first: Int, last: Int }
-
-// An addition that was rounded. `lost` is its exact answer minus its result.
-pub data Loss { left: Span, right: Span, result: Float, lost: Aligned }
-
 pub type Overflow = product(index: Int) | addition(left: Span, right: Span)
 
-// The amounts are in grains. `worst` has the largest losses, with the earlier first in a tie.
+// The amounts are in grains. `worst` has the largest losses, with the earlier first in a tie. For
+// proofs, `losses` has every rounded addition's, and `left_out` has those that aren't in `worst`.
 pub data Audit {
   result: Float,
   lost_in_additions: big.Integer,
@@ -24,6 +20,8 @@ pub data Audit {
   rounded_additions: Size,
   worst: List<Loss>,
   first_overflow: Overflow?,
+  losses: ProofOnly<List<Loss>>,
+  left_out: ProofOnly<List<Loss>>,
 }
 
 // `overflows` is for the proof. It's how many of them made the value an infinity or a NaN.
@@ -40,6 +38,7 @@ type Ledger {
   overflows: ProofOnly<Count> = proof_only(Count { count: 0 }),
   spilled: ProofOnly<Grains> = proof_only(Grains { count: 0 }),
 }
+  claim @additions.worth() == @worst.offered.sum(each => each.lost.worth())
   claim @overflows.count >= 0 and (@first_overflow is none) == (@overflows.count == 0)
   claim @first_overflow is not none or @spilled.count == 0
 
@@ -127,11 +126,22 @@ fn Ledger.record_addition(
   claim format.worth(rounded.result) + @lost() == answer.count + old @lost()
   claim @overflows.count == old @overflows.count + Int(not format.is_finite(rounded.result))
 
+  // An addition that was rounded is offered to the table, with just what it lost. No other is.
+  spec error = answer.count - format.worth(rounded.result)
+  claim if format.is_finite(rounded.result) and error != 0 {
+    @worst.offered.last() is some(last)
+      and @worst.offered == old @worst.offered + [last]
+      and (last.left, last.right, last.result) == (left, right, rounded.result)
+      and last.lost.worth() == error
+  } else {
+    @worst.offered == old @worst.offered
+  }
+
   if format.is_finite(rounded.result) {
     @additions.add(rounded.error.head)
     @additions.add(rounded.error.tail)
     lost = exact.align(rounded.error.head, rounded.error.tail)
-    if lost.head.mantissa != 0 {
+    if loss.is_larger(lost, exact.nothing) {
       @worst.offer(Loss { left, right, result: rounded.result, lost })
     }
   } else {
@@ -150,34 +160,6 @@ fn joined(a: Span, b: Span) -> Span {
   if a.count == 0 { return b }
   if b.count == 0 { return a }
   Span { count: a.count + b.count, first: min(a.first, b.first), last: max(a.last, b.last) }
-}
-
-// Keeps the `limit` largest losses. It gathers up to twice as many between sorts, and `cutoff` is
-// what a loss has to beat to be worth gathering.
-type Worst { limit: Size, offered: Size = 0, losses: List<Loss> = [], cutoff: Aligned? = none }
-
-// Compares two amounts exactly, whatever their signs. Few losses are long enough to have a tail.
-fn is_larger(a: Aligned, b: Aligned) -> Bool {
-  claim result == (a.worth().abs() > b.worth().abs())
-
-  if a.tail.mantissa == 0 and b.tail.mantissa == 0 { return a.head.is_larger_than(b.head) }
-  total.grains_in(a).abs().compare(total.grains_in(b).abs()) > 0
-}
-
-fn Worst.offer(edit self, loss: Loss) {
-  @offered += 1
-  if @cutoff is some(cutoff) and not is_larger(loss.lost, cutoff) { return }
-
-  @losses.push(loss)
-  if @losses.size > 2 * @limit {
-    @trim()
-    @cutoff = @losses.last().map(last => last.lost)
-  }
-}
-
-fn Worst.trim(edit self) {
-  @losses.sort_with((a, b) => is_larger(a.lost, b.lost))
-  @losses.truncate(@limit)
 }
 
 pub fn exact_total(terms: Terms) -> big.Integer {
@@ -205,15 +187,22 @@ pub fn run(terms: Terms, scheme: Scheme, top: Size) -> Audit {
       == terms.total_before(terms.count())
   }
 
-  var log = Ledger { additions: Total(), products: Total(), worst: Worst { limit: top } }
+  // The table has the largest of the losses that went into the total.
+  claim result.lost_in_additions.value() == result.losses.sum(each => each.lost.worth())
+  claim result.rounded_additions == result.losses.size
+  claim loss.are_largest(result.worst, result.left_out, result.losses, top)
+
+  var log = Ledger { additions: Total(), products: Total(), worst: Worst(top) }
   sum = Recorder { terms, is_fused: scheme.is_fused }.run(edit log, scheme, terms.count())
-  log.worst.trim()
+  (worst, left_out) = log.worst.finish()
   Audit {
     result: sum.value,
     lost_in_additions: log.additions.grains(),
     lost_in_products: log.products.grains(),
-    rounded_additions: log.worst.offered,
-    worst: log.worst.losses,
+    rounded_additions: log.worst.count,
+    worst,
     first_overflow: log.first_overflow,
+    losses: log.worst.offered,
+    left_out,
   }
 }

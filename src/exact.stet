@@ -30,6 +30,8 @@ const window_bits = 124
 // the window, so it's less than one unit of the head.
 pub data Aligned { head: Exact, tail: Exact }
 
+pub const nothing = Aligned { head: zero, tail: zero }
+
 pub fn bit_width(magnitude: i128) -> Int {
   require magnitude >= 0
   claim 0 <= result <= 127 and magnitude < 1 << result

@@ -20,8 +20,6 @@ pub const zero = Float { bits: 0 }
 // infinity or a NaN isn't a number, and is given as zero.
 pub data Rounded { result: Float, error: Aligned }
 
-const no_error = Aligned { head: exact.zero, tail: exact.zero }
-
 fn Format.sign_bit(self) -> u64 { u64(1) << (@width - 1) }
 
 // Returns the leading 1 that a normal number doesn't store, which is also the step between
@@ -194,11 +192,11 @@ fn Format.round_sum(self, x: Exact, y: Exact, is_zero_negative: Bool) -> Rounded
   prove (odd.worth() == 0) == (odd.mantissa == 0) and (odd.worth() < 0) == (odd.mantissa < 0)
   prove @ieee_round(sum.worth(), is_zero_negative) == @ieee_round(odd.worth(), is_zero_negative)
   if odd.mantissa == 0 {
-    return Rounded { result: @with_sign(zero, is_zero_negative), error: no_error }
+    return Rounded { result: @with_sign(zero, is_zero_negative), error: exact.nothing }
   }
 
   (result, lost) = @round(odd)
-  if not @is_finite(result) { return Rounded { result, error: no_error } }
+  if not @is_finite(result) { return Rounded { result, error: exact.nothing } }
 
   head = Exact { mantissa: lost + (sum.head.mantissa - odd.mantissa), exponent: odd.exponent }
   Rounded { result, error: Aligned { head, tail: sum.tail } }
@@ -214,7 +212,7 @@ pub fn Format.add(self, x: Float, y: Float) -> Rounded {
   }
 
   result = if @is_finite(x) { y } else if @is_finite(y) or x == y { x } else { @nan() }
-  Rounded { result, error: no_error }
+  Rounded { result, error: exact.nothing }
 }
 
 pub fn Format.multiply(self, a: Float, b: Float) -> Rounded {
@@ -232,7 +230,7 @@ pub fn Format.multiply_add(self, a: Float, b: Float, total: Float) -> Rounded {
   claim @accounts_for(result, @product_worth(a, b) + @worth(total))
   claim if @is_finite(result.result) { @is_finite(total) }
 
-  if not @is_finite(total) { return Rounded { result: total, error: no_error } }
+  if not @is_finite(total) { return Rounded { result: total, error: exact.nothing } }
   is_zero_negative = @is_negative(total) and @is_negative(a) != @is_negative(b)
   @round_sum(@product(a, b), @unpack(total), is_zero_negative)
 }

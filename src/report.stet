@@ -3,7 +3,8 @@ import big
 import unicode { Align }
 import ./float { Float, Format }
 import ./number { Reported }
-import ./audit { Audit, Overflow, Span }
+import ./audit { Audit, Overflow }
+import ./loss { Span }
 import ./search { Finding, Trial }
 import ./show
 import ./terms { Terms }
