@@ -9,8 +9,7 @@ import ./search { Finding, Trial }
 import ./show
 import ./terms { Terms }
 import ./total
-
-const page_width = 100
+import ./verdict
 
 // Errors are shown to this many digits, and the exact total to this many more than a float has.
 const error_digits = 4
@@ -32,7 +31,7 @@ pub fn write(question: Question, trials: [Trial], asked_for: [Trial]) -> Text {
   results = if a.value == b.value { [("A and B", a)].list() } else { [("A", a), ("B", b)].list() }
   for (label, reported) in results {
     finding = search.find(terms.format, trials, reported.value)
-    out.add("\n{label}: {verdict(terms.format, finding, reported.value)}")
+    out.add("\n{label}: {verdict.write(terms.format, finding, reported.value)}")
 
     (example, reason) = example_of(terms.format, finding)
     out.add(explanation(terms, example, reason, top, exact_total))
@@ -83,25 +82,6 @@ fn digits_warning(format: Format, label: Str, reported: Reported) -> Text {
   count = reported.few_digits else return ""
   "{label} has only {count} of {format.digits} digits. If printing cut it short, "
     + "these aren't the machine's bits.\n"
-}
-
-fn verdict(format: Format, finding: Finding, reported: Float) -> Text {
-  match finding {
-    :ambiguous(trials) => {
-      "{trials.size.with_commas()} schemes match bit for bit. Any of them could have given it, "
-        + "so none is the certain cause.\n{name_columns(trials)}"
-    }
-    :lone(trial) => {
-      "1 scheme matches bit for bit. One that wasn't tried might match too.\n"
-        + name_columns([trial])
-    }
-    :unmatched(_) => if format.is_nan(reported) {
-      "no scheme matches, since a NaN's bits say nothing about the order of a sum.\n"
-    } else {
-      "no scheme matches. Check that the inputs are exactly the machine's, and try its own\n"
-        + "--lanes and --threads. Threads that add their totals as they finish aren't replayed.\n"
-    }
-  }
 }
 
 // Returns the replay whose errors are shown for a finding, and the words that say why.
@@ -170,12 +150,6 @@ fn span_text(span: Span) -> Text {
 
   range = "terms {span.first + 1}-{span.last + 1}"
   if span.count == span.last - span.first + 1 { range } else { "{span.count} of {range}" }
-}
-
-fn name_columns(trials: [Trial]) -> Text {
-  names = trials.map(trial => trial.scheme.name())
-  widest = names.map(name => name.size).max() else return ""
-  indented_table(names.chunks(max(page_width / (widest + 2), 1)).map(row => row.list()), [])
 }
 
 fn indented_table(rows: [List<Text>], alignments: [Align]) -> Text {

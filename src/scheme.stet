@@ -36,7 +36,35 @@ pub data Threads { count: Count, split: Split, fold: Fold }
 
 pub data Scheme { order: Order, threads: Threads? = none, is_fused: Bool = false }
 
+// A scheme's name, as README.md gives it.
+pub spec fn Scheme.spelling(self) -> [u8] {
+  opaque
+
+  threads = if @threads is some(each) {
+    "threads".bytes + signed_decimal(each.count) + "-{each.split.name}-{each.fold.name}/".bytes
+  } else {
+    []
+  }
+
+  order = match @order {
+    :sequential => "sequential".bytes
+    :backward => "backward".bytes
+    :pairwise(tree) => "pairwise-{tree.name}".bytes
+    :lanes(lanes) => "lanes".bytes
+      + signed_decimal(lanes.count)
+      + "-{lanes.fold.name}-{lanes.leftovers.name}".bytes
+  }
+
+  threads + order + if @is_fused { "+fma".bytes } else { [] }
+}
+
+pub spec fn is_word(text: [u8]) -> Bool {
+  text.size > 0 and every c in text { not c.is_space() }
+}
+
 pub fn Scheme.name(self) -> Text {
+  claim result.bytes == @spelling() and is_word(result.bytes)
+
   order = match @order {
     :sequential => "sequential"
     :backward => "backward"

@@ -1,0 +1,79 @@
+// Says how many schemes match a result, and names them.
+import ./float { Float, Format }
+import ./scheme
+import ./search { Finding, Trial }
+
+part proofs/words
+
+const page_width = 100
+
+// Whether the text says how many schemes match, without calling any of them the cause, and then has
+// their names and nothing else.
+pub spec fn is_verdict(text: [u8], matches: [Trial]) -> Bool {
+  if matches.is_empty() {
+    return text == nan_verdict.bytes or text == no_match_verdict.bytes
+  }
+
+  opening = if matches.size == 1 {
+    "1 scheme matches bit for bit. One that wasn't tried might match too.\n".bytes
+  } else {
+    decimal_with_commas(matches.size)
+      + " schemes match bit for bit. Any of them could have given it, ".bytes
+      + "so none is the certain cause.\n".bytes
+  }
+
+  opening.is_prefix_of(text) and names_just(text[opening.size..], matches)
+}
+
+spec fn names_just(text: [u8], trials: [Trial]) -> Bool {
+  text.word_list() == trials.map(trial => trial.scheme.spelling())
+}
+
+const nan_verdict = "no scheme matches, since a NaN's bits say nothing about the order of a sum.\n"
+
+const no_match_verdict: Text =
+  "no scheme matches. Check that the inputs are exactly the machine's, and try its own\n"
+    + "--lanes and --threads. Threads that add their totals as they finish aren't replayed.\n"
+
+pub fn write(format: Format, finding: Finding, reported: Float) -> Text {
+  proved require if finding is :ambiguous(trials) { trials.size > 1 }
+  claim is_verdict(result.bytes, search.listed(finding))
+
+  match finding {
+    :ambiguous(trials) => {
+      "{trials.size.with_commas()} schemes match bit for bit. Any of them could have given it, "
+        + "so none is the certain cause.\n{name_columns(trials)}"
+    }
+    :lone(trial) => {
+      "1 scheme matches bit for bit. One that wasn't tried might match too.\n"
+        + name_columns([trial])
+    }
+    :unmatched(_) => if format.is_nan(reported) { nan_verdict } else { no_match_verdict }
+  }
+}
+
+// Lays the names out in rows. They're plain ASCII, so each byte takes one column of the terminal.
+fn name_columns(trials: [Trial]) -> Text {
+  claim names_just(result.bytes, trials)
+
+  names = trials.map(trial => trial.scheme.name())
+  widest = names.map(name => name.size).max() else return ""
+  per_row = max(page_width / (widest + 2), 1)
+  var widths = List.filled(per_row, 0)
+  for index, name in names {
+    widths[index % per_row] = max(widths[index % per_row], name.size)
+  }
+
+  var out = ""
+  for index, name in names {
+    invariant names_just(out.bytes, trials[..index])
+
+    column = index % per_row
+    ends_row = column == per_row - 1 or index == names.size - 1
+    gap: Text = if ends_row { "\n" } else { "".pad_end(widths[column] - name.size) }
+    proof cell_adds_word(out.bytes, name.bytes, gap.bytes)
+    out.add("  {name}{gap}")
+  }
+
+  out
+}
