@@ -65,6 +65,13 @@ fn read_terms(format: Format, file: cli.FileOrDash) -> Terms {
 }
 
 fn answer(options: Options) -> Text {
+  // The report is written from a trial of every scheme that was chosen.
+  claim before report.write(_, trials, _) {
+    last catalog.schemes returned chosen and trials.map(trial => trial.scheme) == chosen
+  }
+
+  claim if succeeds { last report.write returned text and result == text }
+
   a = read_result(options.format, "A", options.a.text())
   b = read_result(options.format, "B", options.b.text())
   question = Question { terms: read_terms(options.format, options.file), a, b, top: options.top }
@@ -80,6 +87,11 @@ fn answer(options: Options) -> Text {
 }
 
 fn main() -> u8 {
+  // A run that has a report, and exits with 0, has printed that report and nothing else.
+  claim if result == 0 {
+    every answer returned text { io.printed() == text.bytes }
+  }
+
   options = cli.read<Options>("whysum") catch e { return cli.report(e) }
   text = answer(options) catch e {
     return io.report(2, "whysum: {system.unquoted_line(e.message)}")

@@ -4,12 +4,14 @@ import unicode { Align }
 import ./float { Float, Format }
 import ./number { Reported }
 import ./audit { Audit, Overflow }
+import ./ideal
+import ./scheme { Scheme }
 import ./loss { Span }
 import ./search { Finding, Trial }
 import ./show
 import ./terms { Terms }
 import ./total
-import ./verdict
+import ./verdict { is_verdict }
 
 // Errors are shown to this many digits, and the exact total to this many more than a float has.
 const error_digits = 4
@@ -19,34 +21,96 @@ pub data Question { terms: Terms, a: Reported, b: Reported, top: Size }
 
 // `asked_for` has the trials that the user wants explained, whether or not they match.
 pub fn write(question: Question, trials: [Trial], asked_for: [Trial]) -> Text {
-  Question { terms, a, b, top } = question
-  kind = if terms.is_dot_product() { "dot product" } else { "sum" }
-  var out = "A {kind} of {terms.count().with_noun("term", "terms")} in {terms.format.name}, "
-  out.add("replayed under {trials.size.with_commas()} schemes.\n\n")
-
-  exact_total = audit.exact_total(terms)
-  out.add(overview(terms.format, a.value, b.value, exact_total))
-  out.add(digits_warning(terms.format, "A", a) + digits_warning(terms.format, "B", b))
-
-  results = if a.value == b.value { [("A and B", a)].list() } else { [("A", a), ("B", b)].list() }
-  for (label, reported) in results {
-    finding = search.find(terms.format, trials, reported.value)
-    out.add("\n{label}: {verdict.write(terms.format, finding, reported.value)}")
-
-    (example, reason) = example_of(terms.format, finding)
-    out.add(explanation(terms, example, reason, top, exact_total))
+  // The report is only ever given the results that an IEEE 754 machine would get.
+  proved require every trial in trials {
+    trial.result == ideal.result_of(question.terms, trial.scheme)
   }
 
-  for trial in asked_for {
-    out.add(
-      explanation(
-        terms,
-        trial,
-        "as asked, which gives {show.number(terms.format, trial.result)}",
-        top,
-        exact_total,
-      )
-    )
+  // Each result gets its own section, under its own label.
+  spec sum = audit.exact_total(question.terms)
+  spec sections = if question.a.value == question.b.value {
+    section(question, trials, "A and B", question.a.value, sum).bytes
+  } else {
+    section(question, trials, "A", question.a.value, sum).bytes
+      + section(question, trials, "B", question.b.value, sum).bytes
+  }
+
+  claim result.bytes
+    == introduction(question, trials.size, sum).bytes
+      + sections
+      + explanations_asked_for(question, asked_for, sum).bytes
+
+  (a, b) = (question.a.value, question.b.value)
+  exact_total = audit.exact_total(question.terms)
+  var out = introduction(question, trials.size, exact_total)
+  if a == b {
+    out.add(section(question, trials, "A and B", a, exact_total))
+  } else {
+    out.add(section(question, trials, "A", a, exact_total))
+    out.add(section(question, trials, "B", b, exact_total))
+  }
+
+  out + explanations_asked_for(question, asked_for, exact_total)
+}
+
+fn introduction(question: Question, scheme_count: Size, exact_total: big.Integer) -> Text {
+  Question { terms, a, b, .. } = question
+  kind = if terms.is_dot_product() { "dot product" } else { "sum" }
+  var out = "A {kind} of {terms.count().with_noun("term", "terms")} in {terms.format.name}, "
+  out.add("replayed under {scheme_count.with_commas()} schemes.\n\n")
+  out.add(overview(terms.format, a.value, b.value, exact_total))
+  out + digits_warning(terms.format, "A", a) + digits_warning(terms.format, "B", b)
+}
+
+fn section(
+  question: Question,
+  trials: [Trial],
+  label: Str,
+  reported: Float,
+  exact_total: big.Integer,
+) -> Text {
+  // After its label comes the verdict on just the trials that match, and then a replay.
+  spec matches = search.matching(question.terms.format, trials, reported)
+  spec start = label.size + 3
+  claim result.starts_with("\n{label}: ")
+  claim any end in start..result.size {
+    is_verdict(result.bytes[start..end], matches) and presents_example(result.bytes[end..], matches)
+  }
+
+  format = question.terms.format
+  finding = search.find(format, trials, reported)
+  opening = "\n{label}: {verdict.write(format, finding, reported)}"
+  (example, reason) = example_of(format, finding)
+  replay = explanation(question, example, reason, exact_total)
+  spec whole = opening.bytes + replay.bytes
+  prove is_verdict(whole[start..opening.size], matches)
+  prove if matches.is_empty() {
+    is_replay_of(replay.bytes, example.scheme, "not a match".bytes)
+  }
+
+  prove whole[opening.size..] == replay.bytes and presents_example(replay.bytes, matches)
+  opening + replay
+}
+
+// Whether the text starts with a replay's heading, which calls one of several matches only an
+// example, and never passes a near miss off as a match.
+spec fn presents_example(text: [u8], matches: [Trial]) -> Bool {
+  first = matches.first()
+    else return any scheme: Scheme { is_replay_of(text, scheme, "not a match".bytes) }
+
+  reason = if matches.size == 1 { "the one match" } else { "the first match, only as an example" }
+  is_replay_of(text, first.scheme, reason.bytes + ")\n".bytes)
+}
+
+spec fn is_replay_of(text: [u8], scheme: Scheme, reason: [u8]) -> Bool {
+  ("\n  Replay of ".bytes + scheme.spelling() + " (".bytes + reason).is_prefix_of(text)
+}
+
+fn explanations_asked_for(question: Question, trials: [Trial], exact_total: big.Integer) -> Text {
+  var out = ""
+  for trial in trials {
+    reason = "as asked, which gives {show.number(question.terms.format, trial.result)}"
+    out.add(explanation(question, trial, reason, exact_total))
   }
 
   out
@@ -94,13 +158,10 @@ fn example_of(format: Format, finding: Finding) -> (Trial, Text) {
   }
 }
 
-fn explanation(
-  terms: Terms,
-  trial: Trial,
-  reason: Str,
-  top: Size,
-  exact_total: big.Integer,
-) -> Text {
+fn explanation(question: Question, trial: Trial, reason: Str, exact_total: big.Integer) -> Text {
+  claim is_replay_of(result.bytes, trial.scheme, reason.bytes + ")\n".bytes)
+
+  Question { terms, top, .. } = question
   format = terms.format
   record = audit.run(terms, trial.scheme, top)
   if record.result != trial.result { panic("the search and the audit got different results") }

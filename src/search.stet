@@ -65,15 +65,22 @@ pub spec fn listed(finding: Finding) -> [Trial] {
   }
 }
 
-// A NaN never matches, since its bits depend on the processor and not on the order of the sum.
+// The trials that give every bit of the reported result. A NaN never matches, since its bits depend
+// on the processor and not on the order of the sum.
+pub spec fn matching(format: Format, trials: [Trial], reported: Float) -> [Trial] {
+  if format.is_nan(reported) {
+    []
+  } else {
+    trials.filter(trial => trial.result.bits == reported.bits)
+  }
+}
+
 pub fn find(format: Format, trials: [Trial], reported: Float) -> Finding {
   require not trials.is_empty()
 
   // A scheme is listed only when every bit agrees, and none that agrees is left out.
   claim every trial in listed(result) { trial.result.bits == reported.bits and trials.has(trial) }
-  claim if not format.is_nan(reported) {
-    listed(result) == trials.filter(trial => trial.result.bits == reported.bits)
-  }
+  claim listed(result) == matching(format, trials, reported)
 
   // If several schemes match, none is singled out.
   claim (result is :ambiguous(_)) == (listed(result).size > 1)
