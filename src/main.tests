@@ -21,6 +21,48 @@ test "a fused dot product is told from an unfused one" with scenarios {
   })
 }
 
+test "a whole report, which has no words but these about a cause" with scenarios {
+  with_tool(() => {
+    input = "1e8 1.1\n0.3 0.7\n-1e8 1.1\n0.1 0.9\n"
+    result = run_command("- 0.3 0.29999999946286610 --top 2 --lanes 99 --threads 99", input: input)
+    expect result == CommandResult {
+      exit_code: 0,
+      stdout: """
+        A dot product of 4 terms in f64, replayed under 10 schemes.
+
+                       value                    bits                exact total - value
+          A            0.29999999999999999      0x3fd3333333333333  -2.776e-18
+          B            0.2999999994628661       0x3fd33333329f8dc3  +5.371e-10
+          exact total  0.299999999999999986122
+
+        A and B are 9,676,144 ulps apart.
+        A has only 1 of 17 digits. If printing cut it short, these aren't the machine's bits.
+
+        A: no scheme matches. Check that the inputs are exactly the machine's, and try its own
+        --lanes and --threads. Threads that add their totals as they finish aren't replayed.
+
+          Replay of sequential+fma (not a match, but the nearest: 0.2999999994628661)
+          It lost +5.371e-10 against the exact total: +5.371e-10 in 3 rounded additions.
+
+           lost most  by adding  to      which gave
+          +6.557e-09  term 2     term 1  110000000.21000001
+          -6.019e-09  term 1     zero    110000000.00000001
+
+        B: 2 schemes match bit for bit. Any of them could have given it, so none is the certain cause.
+          sequential+fma  pairwise-blocked+fma
+
+          Replay of sequential+fma (the first match, only as an example)
+          It lost +5.371e-10 against the exact total: +5.371e-10 in 3 rounded additions.
+
+           lost most  by adding  to      which gave
+          +6.557e-09  term 2     term 1  110000000.21000001
+          -6.019e-09  term 1     zero    110000000.00000001
+
+        """,
+    }
+  })
+}
+
 test "a lone match isn't called the cause, and a near miss isn't a match" with scenarios {
   with_tool(() => {
     output = run_command("dot -8.3266726846886737e-19 -0xf.5c28f5c28f5c8p-64").stdout

@@ -6,6 +6,7 @@ import random
 import re
 import struct
 import subprocess
+from collections import namedtuple
 from fractions import Fraction
 from functools import reduce
 
@@ -34,6 +35,24 @@ def to_f32(exact):
     return float(round(exact / ulp) * ulp)
 
 
+# A term or a running total, with the numbers of the terms that are in it.
+Sum = namedtuple("Sum", "value numbers")
+ZERO = Sum(Fraction(0), ())
+
+
+def place(total):
+    """Says which terms are in a total, as the table does."""
+    count = len(total.numbers)
+    if count <= 1:
+        return f"term {total.numbers[0]}" if count else "zero"
+    first, last = min(total.numbers), max(total.numbers)
+    return ("" if count == last - first + 1 else f"{count} of ") + f"terms {first}-{last}"
+
+
+def signed(amount):
+    return f"{float(amount):+.4g}" if amount else "0"
+
+
 class Model:
     def __init__(self, name, rounded):
         self.rounded = rounded
@@ -41,15 +60,17 @@ class Model:
         *self.threads, self.order = name.removesuffix("+fma").split("/")
         self.losses = []
 
-    def add(self, total, exact):
-        exact = Fraction(total) + Fraction(exact)
-        result = self.rounded(exact)
-        self.losses.append(exact - Fraction(result))
-        return result
+    def add(self, total, addend):
+        exact = total.value + addend.value
+        result = Fraction(self.rounded(exact))
+        if result != exact:
+            self.losses.append((exact - result, addend, total, result))
+        return Sum(result, total.numbers + addend.numbers)
 
-    def forward(self, terms, total=0.0):
-        addends = terms if self.is_fused else map(self.rounded, terms)
-        return reduce(self.add, addends, total)
+    def forward(self, terms, total=ZERO):
+        if not self.is_fused:
+            terms = [Sum(Fraction(self.rounded(term.value)), term.numbers) for term in terms]
+        return reduce(self.add, terms, total)
 
     def halved(self, sums):
         kept = (len(sums) + 1) // 2
@@ -106,6 +127,26 @@ class Model:
         return self.fold(sums, how)
 
 
+def compare_losses(report, model, lost, has_products, digits):
+    """Checks the totals that a replay lost, and every cell of its table."""
+    in_additions = sum(loss for loss, *_ in model.losses)
+    line = f"It lost {signed(lost)} against the exact total: "
+    line += f"{signed(in_additions)} in {len(model.losses)} rounded additions"
+    if has_products and not model.is_fused:
+        line += f", {signed(lost - in_additions)} in products"
+    assert f"  {line}.\n" in report, (line, report)
+
+    # The model works through one lane at a time, so it can't say which of two ties came first.
+    rows = {
+        (signed(loss), place(addend), place(total), f"{float(result):.{digits}g}"): abs(loss)
+        for loss, addend, total, result in model.losses
+    }
+    table = report.split("which gave\n")[1].splitlines()
+    shown = [tuple(re.split("  +", line.strip())) for line in table]
+    assert len(set(shown)) == len(shown), report
+    assert [rows.get(row) for row in shown] == sorted(rows.values(), reverse=True)[:5], report
+
+
 def compare(type_name, rounded, count, columns, options):
     options = ["--type", type_name, *options]
 
@@ -117,10 +158,11 @@ def compare(type_name, rounded, count, columns, options):
 
     draw = lambda: rounded(Fraction(random.gauss(0, 1) * 2 ** random.randint(-8, 8)))
     rows = [[draw() for _ in range(columns)] for _ in range(count)]
-    terms = [reduce(lambda a, b: a * b, map(Fraction, row)) for row in rows]
+    exact = [reduce(lambda a, b: a * b, map(Fraction, row)) for row in rows]
+    terms = [Sum(value, (number,)) for number, value in enumerate(exact, 1)]
     write_input(rows)
     models = {name: Model(name, rounded) for name in names}
-    results = {name: model.run(terms) for name, model in models.items()}
+    results = {name: float(model.run(terms).value) for name, model in models.items()}
     assert len(set(results.values())) > 3
 
     for value in set(results.values()):
@@ -129,10 +171,9 @@ def compare(type_name, rounded, count, columns, options):
         matching = [name for name in names if results[name] == value]
         assert listed(report, "A and B") == matching, report
 
-        assert f"It lost {float(sum(terms) - Fraction(value)):+.4g} against" in report, report
-        worst = sorted(map(abs, models[matching[0]].losses), reverse=True)[:5]
-        shown = re.findall(r"^ +[-+](\S+)  ", report, re.M)
-        assert shown == [f"{float(loss):.4g}" for loss in worst], report
+        lost = sum(exact) - Fraction(value)
+        digits = 9 if type_name == "f32" else 17
+        compare_losses(report, models[matching[0]], lost, columns == 2, digits)
 
 
 def compare_a_million_terms():
