@@ -31,3 +31,28 @@ test "known counts replace the usual ones, and known threads run every order" {
   expect tried.has("threads7-even-serial/pairwise-blocked")
   expect tried.size == (5 + 7) * (1 + 3 * 2)
 }
+
+test "the usual counts are those that README.md lists" {
+  tried = names(:f64, "1", 200)
+  expect List.filled_by(201, i => i).filter(count => tried.has("lanes{count}-halves-scalar"))
+    == [2, 4, 8, 16, 32, 64]
+  expect List
+      .filled_by(201, i => i)
+      .filter(count => tried.has("threads{count}-even-serial/sequential"))
+    == [2, 3, 4, 6, 8, 12, 16, 24, 32, 48, 64]
+}
+
+// Returns what four threads run, when they split the terms evenly and fold their totals in pairs.
+fn orders_in_threads(format: Format, known: Known) -> Text {
+  names(format, "1", 101, known)
+    .filter_map(name => name.strip_prefix("threads4-even-pairs/"))
+    .join(" ")
+}
+
+test "a guessed count of threads runs each register's lanes, or the known ones" {
+  expect orders_in_threads(:f64, Known {})
+    == "sequential lanes2-halves-scalar lanes4-halves-scalar lanes4-halves-narrow "
+      + "lanes8-halves-scalar lanes8-halves-narrow"
+  expect orders_in_threads(:f32, Known { lanes: [5] })
+    == "sequential lanes5-halves-scalar lanes5-halves-narrow"
+}

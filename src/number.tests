@@ -61,3 +61,10 @@ test "a result reads back however it was printed" (format: Format, seed: u32) {
 test "no word causes a panic" (format: Format, prefix: Bool, word: Text) {
   _ = read_result(format, if prefix { "0x{word}p1" } else { word }) catch _ { return }
 }
+
+test "a result is short of digits just when it has fewer than the type needs" {
+  expect read_result(:f64, "0.6000000000000001").few_digits == 16
+  expect read_result(:f64, "0.60000000000000009").few_digits is none
+  expect read_result(:f32, "0.60000002").few_digits == 8
+  expect read_result(:f32, "0.600000024").few_digits is none
+}
