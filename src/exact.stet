@@ -73,7 +73,6 @@ proof fn size_is_below_top(x: Exact, width: Int) {
   claim if magnitude > 0 { x.worth().abs() >= scaled(1, x.exponent + width - 1) }
 
   rescale(1, x.exponent + width, x.exponent)
-  if width > 0 { rescale(1, x.exponent + width - 1, x.exponent) }
 }
 
 pub fn Exact.times(self, other: Exact) -> Exact {

@@ -108,7 +108,6 @@ pub fn Format.round(self, x: Exact) -> (Float, i128) {
     @worth(result.0) + exact.scaled(result.1, x.exponent) == x.worth()
   }
 
-  proof zero_is_nearest(self)
   if x.mantissa == 0 { return (zero, 0) }
 
   magnitude = x.mantissa.abs()
@@ -300,8 +299,8 @@ inline fn Format.top_of_product(self, a: Float, b: Float) -> Int {
 
   proof normal_parts(self, a)
   proof normal_parts(self, b)
-  prove left == @steps_in(a) * (1 << (63 - @fraction_bits)) by { cases self }
-  prove right == @steps_in(b) * (1 << (61 - @fraction_bits)) by { cases self }
+  prove left == @steps_in(a) * (1 << (63 - @fraction_bits))
+  prove right == @steps_in(b) * (1 << (61 - @fraction_bits))
   proof odd_high_half_stands_in(self, a, b, Int(left) * Int(right), top)
   Int(top)
 }
@@ -336,12 +335,9 @@ inline fn Format.moved(self, total: Float, amount: Int, shift: Int) -> Float? {
   prove one <= floor < 2 * one and floor % 2 == bits % 2 by { cases self }
   prove is_rounded_up == (fraction > 1 << 63 or (fraction == 1 << 63 and bits % 2 == 1))
   prove @magnitude_bits(sum) == @magnitude_bits(total) + whole + Int(is_rounded_up)
-      and not @is_nan(sum)
-      and sum == @with_sign(sum, @is_negative(total)) by {
-    cases self
-  }
+    and not @is_nan(sum)
+    and sum == @with_sign(sum, @is_negative(total))
 
   proof mul_monotonic(one, floor, 1 << shift)
-  proof mul_monotonic(floor + 1, 2 * one, 1 << shift)
   sum
 }

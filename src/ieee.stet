@@ -87,13 +87,8 @@ pub proof fn no_float_is_nearer(format: Format, answer: Int, is_zero_negative: B
   prove format.magnitude_bits(chosen) == bits and chosen.bits % 2 == bits % 2
   prove if answer != 0 { format.is_negative(chosen) == (answer < 0) }
   worth_is_size(format, chosen)
-  worth_is_size(format, other)
-  sizes_grow(format, 0, other_bits)
   sizes_grow(format, bits, bits + 1)
-  if bits > 0 {
-    sizes_grow(format, 0, bits - 1)
-    sizes_grow(format, bits - 1, bits)
-  }
+  if bits > 0 { sizes_grow(format, bits - 1, bits) }
 
   if other_bits < bits { sizes_grow(format, other_bits, bits - 1) }
   if other_bits > bits { sizes_grow(format, bits + 1, other_bits) }

@@ -83,7 +83,6 @@ pub fn Worst.finish(self) -> (List<Loss>, ProofOnly<List<Loss>>) {
 
   var table = largest_first(@losses)
   spec rest = @dropped + table[min(@limit, table.size)..]
-  proof permutation_size(@losses + @dropped, @offered)
   table.truncate(@limit)
   (table, proof_only(rest))
 }
@@ -92,12 +91,9 @@ fn largest_first(losses: [Loss]) -> List<Loss> {
   claim is_permutation(result, losses) and is_descending(result)
 
   var sized = losses.map(loss => Sized { loss, size: total.grains_in(loss.lost).abs() })
-  spec before = sized
   prove every each in sized { each.size.value() == each.loss.size() }
   prove sized.map(each => each.loss) == losses
   sized.sort_with((a, b) => a.size.compare(b.size) > 0)
-  prove every each in sized { each.size.value() == each.loss.size() }
-  proof permutation_map(sized, before, each => each.loss)
   sized.map(each => each.loss)
 }
 

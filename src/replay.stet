@@ -187,11 +187,7 @@ proof fn power_below_is_top_bit(size: Int, width: Int) {
   decreases width
   claim ideal.power_of_two_below(size) == 1 << (width - 1)
 
-  if width > 1 {
-    shift_of_sum(1, width - 1)
-    shift_of_sum(1, width - 2)
-    power_below_is_top_bit((size + 1) / 2, width - 1)
-  }
+  if width > 1 { power_below_is_top_bit((size + 1) / 2, width - 1) }
 }
 
 fn Machine.run_lanes(self, edit log: Self.Log, lanes: Lanes, start: Int, end: Int) -> Self.Sum {
@@ -206,6 +202,8 @@ fn Machine.run_lanes(self, edit log: Self.Log, lanes: Lanes, start: Int, end: In
       and start <= next <= end
       and (next - start) % lanes.count == 0
     invariant @values(sums) == @ideal().full_rounds(lanes.count, start, next)
+    invariant @all_held(log, sums) == @lost(old log) + @total(start, next)
+    invariant @all_unlogged(log, sums) == -@overflows_logged(old log)
 
     @add_round(edit log, edit sums, next, sums.size)
     next += sums.size
@@ -220,6 +218,8 @@ fn Machine.run_lanes(self, edit log: Self.Log, lanes: Lanes, start: Int, end: In
   }
 
   @add_round(edit log, edit sums, next, last_round)
+  prove @all_held(log, sums) == @lost(old log) + @total(start, next + last_round)
+  prove @all_unlogged(log, sums) == -@overflows_logged(old log)
   folded = @fold(edit log, sums, lanes.fold)
   @add_forward(edit log, folded, next + last_round, end)
 }

@@ -83,10 +83,6 @@ fn section(
   (example, reason) = example_of(format, finding)
   replay = explanation(question, example, reason, exact_total)
   spec whole = opening.bytes + replay.bytes
-  prove is_verdict(whole[start..opening.size], matches)
-  prove if matches.is_empty() {
-    is_replay_of(replay.bytes, example.scheme, "not a match".bytes)
-  }
 
   prove whole[opening.size..] == replay.bytes and presents_example(replay.bytes, matches)
   opening + replay

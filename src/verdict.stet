@@ -3,8 +3,6 @@ import ./float { Float, Format }
 import ./scheme
 import ./search { Finding, Trial }
 
-part proofs/words
-
 const page_width = 100
 
 // Whether the text says how many schemes match, without calling any of them the cause, and then has
@@ -76,4 +74,11 @@ fn name_columns(trials: [Trial]) -> Text {
   }
 
   out
+}
+
+proof fn cell_adds_word(text: [u8], word: [u8], gap: [u8]) {
+  require scheme.is_word(word), every c in gap { c.is_space() }
+  claim (text + [' ', ' '] + word + gap).word_list() == text.word_list() + [word]
+
+  prove (word + gap).word_list() == [word]
 }

@@ -41,9 +41,7 @@ proof fn fraction_is_remainder(amount: Int, shift: Int) {
 
   claim 0 <= rest < 1 << shift and fraction % 2 == 0
   claim (fraction > 1 << 63) == (2 * rest > 1 << shift)
-      and (fraction == 1 << 63) == (2 * rest == 1 << shift) by {
-    cases shift
-  }
+    and (fraction == 1 << 63) == (2 * rest == 1 << shift)
 }
 
 // Such a move is the standard's rounding of total + addend, if the amount is the addend in the
@@ -77,10 +75,6 @@ proof fn move_is_rounding(
   exact.rescale(steps, exponent + shift, exponent)
   prove format.worth(total) + addend == if format.is_negative(total) { -size } else { size }
 
-  shift_of_sum(1, shift - 1)
-  prove magnitude == 2 * (steps * (1 << (shift - 1))) + amount
-  prove magnitude >= 1
-  mul_monotonic(1, magnitude, exact.scaled(1, exponent))
   prove size > 0
   nearest_by_shifting(format, size, magnitude, exponent, shift, kept)
   prove format.nearest(size, 0) == format.magnitude_bits(sum)
@@ -125,8 +119,6 @@ proof fn odd_high_half_stands_in(format: Format, a: Float, b: Float, wide: Int, 
     rest = product - top * (1 << 44)
     exact.rescale(top, exponent + 44, exponent)
     exact.rescale(1, exponent + 44, exponent)
-    prove format.product_worth(a, b).abs() - exact.scaled(top, exponent + 44)
-      == exact.scaled(rest, exponent)
     mul_monotonic(rest.abs() + 1, 1 << 44, exact.scaled(1, exponent))
   }
 }

@@ -11,25 +11,11 @@ proof fn size_is_steps(format: Format, scale: Int, steps: Int) {
   require scale >= 0, 0 <= steps <= 2 * one, scale == 0 or steps >= one
 
   claim format.size_of(scale * one + steps) == steps * format.step(scale)
-
-  bits = scale * one + steps
-  if steps == 2 * one {
-    prove bits / one == scale + 2 and bits % one == 0 by { cases format }
-    exact.rescale(one, format.unit_exponent + scale + 1, format.unit_exponent + scale)
-  } else if steps >= one {
-    prove bits / one == scale + 1 and bits % one == steps - one by { cases format }
-  } else {
-    prove bits / one == 0 and bits % one == steps by { cases format }
-  }
 }
 
 proof fn worth_is_size(format: Format, x: Float) {
   spec size = format.size_of(format.magnitude_bits(x))
   claim format.worth(x) == if format.is_negative(x) { -size } else { size }
-
-  bits = Int(format.magnitude_bits(x))
-  scale = max((bits >> format.fraction_bits) - 1, 0)
-  size_is_steps(format, scale, bits - (scale << format.fraction_bits))
 }
 
 proof fn next_is_larger(format: Format, bits: Int) {
@@ -39,7 +25,6 @@ proof fn next_is_larger(format: Format, bits: Int) {
 
   one = 1 << format.fraction_bits
   scale = max(bits / one - 1, 0)
-  size_is_steps(format, scale, bits - scale * one)
   size_is_steps(format, scale, bits - scale * one + 1)
 }
 
@@ -49,7 +34,6 @@ proof fn sizes_grow(format: Format, low: Int, high: Int) {
   claim 0 <= format.size_of(low) and (low == high or format.size_of(low) < format.size_of(high))
   claim if low == 0 { format.size_of(low) == 0 }
 
-  next_is_larger(format, low)
   if low < high { sizes_grow(format, low + 1, high) }
 }
 
@@ -64,12 +48,7 @@ proof fn nearest_is_unique(format: Format, size: Int, bits: Int) {
   }
 }
 
-proof fn zero_is_nearest(format: Format) {
-  claim format.nearest(0, 0) == 0
-
-  next_is_larger(format, 0)
-  nearest_is_unique(format, 0, 0)
-}
+proof fn zero_is_nearest(format: Format) { claim format.nearest(0, 0) == 0 }
 
 // Whether `steps` is amount / step, rounded to the nearest whole number with ties to even.
 spec fn is_nearest_quotient(amount: Int, step: Int, steps: Int) -> Bool {
@@ -89,25 +68,14 @@ proof fn nearest_by_steps(format: Format, size: Int, scale: Int, steps: Int) {
 
   bits = scale * one + steps
   infinity = Int(format.infinity().bits)
-  prove step > 0
-  prove steps <= 2 * one by {
-    if steps > 2 * one { mul_monotonic(2 * one + 1, steps, step) }
-  }
 
-  prove scale == 0 or steps >= one by {
-    if steps < one { mul_monotonic(steps, one - 1, step) }
-  }
-
-  prove bits % 2 == steps % 2 by { cases format }
+  prove bits % 2 == steps % 2
   size_is_steps(format, scale, steps)
-  next_is_larger(format, bits)
   if steps < 2 * one { size_is_steps(format, scale, steps + 1) }
-  prove 2 * size + bits % 2 <= format.size_of(bits) + format.size_of(bits + 1)
 
   if bits > 0 {
     next_is_larger(format, bits - 1)
     if scale == 0 or steps > one { size_is_steps(format, scale, steps - 1) }
-    prove 2 * size + (bits - 1) % 2 > format.size_of(bits - 1) + format.size_of(bits)
   }
 
   if bits > infinity {
@@ -144,14 +112,9 @@ proof fn nearest_by_shifting(
   (unit, units) = (exact.scaled(1, exponent), 1 << shift)
   exact.rescale(1, exponent + shift, exponent)
   prove format.step(scale) == units * unit and size == magnitude * unit + slip
-  if shift >= 2 { shift_of_sum(2, shift - 2) }
   quotient_survives_scaling(magnitude, units, kept, unit, slip)
   mul_monotonic(magnitude + 1, 2 * one * units, unit)
-  if slip != 0 { mul_monotonic(1, magnitude, unit) }
-  if scale > 0 {
-    prove (one * units) % 2 == 0 by { cases format }
-    mul_monotonic(one * units, if slip == 0 { magnitude } else { magnitude - 1 }, unit)
-  }
+  if scale > 0 { prove (one * units) % 2 == 0 }
 
   nearest_by_steps(format, size, scale, kept)
 }
@@ -160,14 +123,6 @@ proof fn quotient_survives_scaling(amount: Int, step: Int, steps: Int, unit: Int
   require unit > 0, steps >= 0, is_nearest_quotient(amount, step, steps)
   require slip == 0 or (step % 4 == 0 and amount % 2 == 1 and slip.abs() < unit)
   claim is_nearest_quotient(amount * unit + slip, step * unit, steps)
-
-  rest = amount - steps * step
-  prove amount * unit - steps * (step * unit) == rest * unit
-  room = if slip == 0 { steps % 2 } else { 2 }
-  if slip != 0 { prove rest == amount - 4 * (steps * (step / 4)) }
-  prove 2 * rest.abs() + room <= step
-  mul_monotonic(2 * rest + room, step, unit)
-  mul_monotonic(-2 * rest + room, step, unit)
 }
 
 // How many of a number's low bits a float has no room for. It's negative if there's room for more.
@@ -204,17 +159,9 @@ proof fn nearest_by_width(
 
   if shift <= 0 {
     shift_of_sum(width, -shift)
-    shift_of_sum(width - 1, -shift)
-    shift_of_sum(width - shift, format.fraction_bits + 1 - width + shift)
-    mul_monotonic(magnitude + 1, 1 << width, 1 << -shift)
-    mul_monotonic(1 << (width - 1), magnitude, 1 << -shift)
-    prove kept < 2 << format.fraction_bits
-    prove scale == 0 or kept >= 1 << format.fraction_bits
-    exact.rescale(magnitude, exponent, exponent + shift)
     nearest_by_shifting(format, size, kept, exponent + shift, 0, kept)
   } else {
     shift_of_sum(format.fraction_bits, shift)
-    shift_of_sum(width, format.fraction_bits + 1 + shift - width)
     nearest_by_shifting(format, size, magnitude, exponent, shift, kept)
   }
 }
@@ -229,12 +176,11 @@ proof fn odd_stands_in(format: Format, odd: Exact, width: Int, answer: Int) {
   claim format.nearest(answer.abs(), 0) == format.nearest(odd.worth().abs(), 0)
   claim answer != 0 and (answer < 0) == (odd.mantissa < 0)
 
-  mul_monotonic(1, magnitude, exact.scaled(1, odd.exponent))
-  prove odd.worth().abs() == exact.scaled(magnitude, odd.exponent)
   shift = format.excess_bits(width, odd.exponent)
-  shift_of_sum(2, shift - 2)
   quarter = 1 << (shift - 2)
   kept = (magnitude + 2 * quarter) / (4 * quarter)
+
+  // Halfway between two floats is an even number, so an odd one is at least a whole unit from it.
   prove (magnitude - 4 * (kept * quarter)).abs() < 2 * quarter
   nearest_by_width(format, answer.abs(), magnitude, width, odd.exponent, kept)
   nearest_by_width(format, odd.worth().abs(), magnitude, width, odd.exponent, kept)
