@@ -119,6 +119,16 @@ test "results that start with a minus sign, overflowed, or differ only in sign" 
   })
 }
 
+test "a result that was cut down to zero, or padded with zeros, gets a warning" with scenarios {
+  with_tool(() => {
+    // C's %f prints the fused result, 8.3e-19, like this.
+    expect run_command("dot 0.000000 0x0p0").stdout.contains("\nA has only 0 of 17 ")
+
+    // A printer that stops at 15 digits, as spreadsheets do, pads 0.60000000000000009 like this.
+    expect run_command("tenths 0x0p0 0.60000000000000000").stdout.contains("\nB has only 1 of 17 ")
+  })
+}
+
 test "bad input is refused, with its place" with scenarios {
   with_tool(() => {
     expect run_command("x 1 2") == refusal("\"x\": no such file or folder")
