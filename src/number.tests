@@ -58,6 +58,26 @@ test "a result reads back however it was printed" (format: Format, seed: u32) {
   }
 }
 
+type Places = Int where 1 <= it <= 25
+type Padding = Int where 0 <= it <= 25
+
+test "a result that lost bits in printing gets a warning, unless it's another float in full" (
+  format: Format,
+  seed: u32,
+  places: Places,
+  padding: Padding,
+) {
+  var rng = random.new(seed)
+  x = helpers.awkward_float(format, edit rng, 0, 60)
+  word = helpers.to_hardware(format, x).to_fixed(places) + "0".repeat(padding)
+  reported = read_result(format, word)
+  if reported.value != x and reported.few_digits is none {
+    expect format.magnitude_bits(reported.value) != 0
+    expect significant_digits(word).trim_chars("0")
+      == significant_digits(show.number(format, reported.value)).trim_chars("0")
+  }
+}
+
 test "no word causes a panic" (format: Format, prefix: Bool, word: Text) {
   _ = read_result(format, if prefix { "0x{word}p1" } else { word }) catch _ { return }
 }
