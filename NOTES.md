@@ -25,7 +25,7 @@
 - A hex float that the type can't hold exactly is refused. So is a decimal result whose digits aren't
   the nearest float's, rounded up or down.
 - A decimal result with fewer than 17 significant digits (9 for f32) is read as the nearest float, with
-  a warning.
+  a warning. Zeros at its end count only if they're that float's own digits, and a decimal zero has none.
 - A result may be `inf` or `nan`. An infinity can match. A NaN never does, since its bits depend on the
   processor. 0 and -0 are different results.
 - Every running total starts at +0. A pairwise sum adds its runs of one or two terms sequentially, and

@@ -36,7 +36,7 @@ test "a whole report, which has no words but these about a cause" with scenarios
           exact total  0.299999999999999986122
 
         A and B are 9,676,144 ulps apart.
-        A has only 1 of 17 digits. If printing cut it short, these aren't the machine's bits.
+        A has only 1 of 17 significant digits. If printing cut it short, these aren't the machine's bits.
 
         A: no scheme matches. Check that the inputs are exactly the machine's, and try its own
         --lanes and --threads. Threads that add their totals as they finish aren't replayed.

@@ -33,7 +33,19 @@ pub fn read_result(format: Format, word: Str) -> Reported {
 
   digits = significant_digits(word)
   if not is_printed_as(format.unpack(value), digits) { fail Problem.too_precise }
-  Reported { value, few_digits: if 0 < digits.size < format.digits { digits.size } else { none } }
+  count = unpadded_size(format, value, digits)
+  Reported { value, few_digits: if count < format.digits { count } else { none } }
+}
+
+// Counts a decimal's significant digits. Zeros at the end count only if they're the float's own,
+// since a printer may have put them in place of the digits that it cut.
+fn unpadded_size(format: Format, value: Float, significant: Str) -> Size {
+  digits = show.without_end_zeros(significant)
+  if digits.is_empty() { return 0 }
+
+  grains = total.grains_of(format.unpack(value))
+  own = show.leading_digits(grains, min(significant.size, format.digits), :half_even)
+  if own.digits == digits { significant.size } else { digits.size }
 }
 
 fn read(format: Format, word: Str) -> Float {

@@ -88,3 +88,10 @@ test "a result is short of digits just when it has fewer than the type needs" {
   expect read_result(:f32, "0.60000002").few_digits == 8
   expect read_result(:f32, "0.600000024").few_digits is none
 }
+
+test "zeros at the end count as digits just when they're the float's own" {
+  expect read_result(:f64, each("0.50000000000000000", "5.0000000000000000e-01")).few_digits is none
+  expect read_result(:f64, each("0.10000000000000000", "100000000000000000000000")).few_digits == 1
+  expect read_result(:f32, "0.123456700").few_digits == 7
+  expect read_result(:f64, each("0", "-0.000000", "0.00000000000000000000")).few_digits == 0
+}

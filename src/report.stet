@@ -140,7 +140,7 @@ fn difference(format: Format, a: Float, b: Float) -> Text {
 
 fn digits_warning(format: Format, label: Str, reported: Reported) -> Text {
   count = reported.few_digits else return ""
-  "{label} has only {count} of {format.digits} digits. If printing cut it short, "
+  "{label} has only {count} of {format.digits} significant digits. If printing cut it short, "
     + "these aren't the machine's bits.\n"
 }
 
