@@ -129,6 +129,14 @@ test "a result that was cut down to zero, or padded with zeros, gets a warning" 
   })
 }
 
+test "a machine's own lanes and threads are replayed, however short the input" with scenarios {
+  with_tool(() => {
+    expect run_command("- 4 1 --lanes 8", input: "1e17\n3\n-1e17\n1\n").stdout
+      .contains("lanes8-halves-masked")
+    expect run_command("dot 0 1 --threads 4").stdout.contains("threads4-even-serial/sequential+fma")
+  })
+}
+
 test "bad input is refused, with its place" with scenarios {
   with_tool(() => {
     expect run_command("x 1 2") == refusal("\"x\": no such file or folder")
