@@ -13,6 +13,15 @@ pub data Known { lanes: List<Count> = [], threads: List<Count> = [] }
 
 // Counts that the input is too short to keep busy are skipped, as they'd repeat other schemes.
 pub fn schemes(terms: Terms, known: Known) -> List<Scheme> {
+  // No count that the user gave is passed over.
+  claim every count in known.lanes {
+    any each in result { each.order is :lanes(lanes) and lanes.count == count }
+  }
+
+  claim every count in known.threads {
+    any each in result { each.threads is some(threads) and threads.count == count }
+  }
+
   lane_counts = counts(known.lanes, usual_lanes).filter(count => count < 2 * terms.count())
   orders = single_thread_orders(lane_counts)
 
