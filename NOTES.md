@@ -30,8 +30,9 @@
   processor. 0 and -0 are different results.
 - Every running total starts at +0. A pairwise sum adds its runs of one or two terms sequentially, and
   those are the only products that it can fuse.
-- Lane counts of at least twice the number of terms are skipped, as are thread counts above the number
-  of terms, even if they were asked for. So are splits and folds that can't differ for that count.
+- Usual lane counts of at least twice the number of terms are skipped, as are usual thread counts above
+  the number of terms. A count that was asked for is always tried, or else refused if it's above both
+  1,024 and twice the number of terms. Splits and folds that can't differ for a count are skipped.
 - Without `--threads`, a thread runs `sequential`, or under an even split `lanesN-halves-scalar` or
   `-narrow`, where the lanes fill 128, 256 or 512 bits or were given by `--lanes`.
 - Errors are shown for each result's first match, or else for the nearest replay, marked as no match.

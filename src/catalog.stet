@@ -11,43 +11,64 @@ const register_bits = [128, 256, 512]
 // The counts that the user knows the machines to have. An empty list stands for the usual counts.
 pub data Known { lanes: List<Count> = [], threads: List<Count> = [] }
 
-// Counts that the input is too short to keep busy are skipped, as they'd repeat other schemes.
+// Idle lanes and threads still take time and memory, so a count far beyond the input is refused.
+// This many, the size of a GPU's largest block, are allowed on any input.
+const always_allowed_count = 1024
+
+pub fn max_count(terms: Terms) -> Int { max(always_allowed_count, 2 * terms.count()) }
+
 pub fn schemes(terms: Terms, known: Known) -> List<Scheme> {
   // No count that the user gave is passed over.
-  claim every count in known.lanes {
-    any each in result { each.order is :lanes(lanes) and lanes.count == count }
-  }
+  claim every count in known.lanes { result.any(each => has_lanes(each.order, count)) }
+  claim every count in known.threads { result.any(each => each.threads?.count == count) }
 
-  claim every count in known.threads {
-    any each in result { each.threads is some(threads) and threads.count == count }
-  }
-
-  lane_counts = counts(known.lanes, usual_lanes).filter(count => count < 2 * terms.count())
+  lane_counts = counts(known.lanes, usual_lanes, 2 * terms.count() - 1)
   orders = single_thread_orders(lane_counts)
 
-  var unfused = orders.map(order => Scheme { order })
-  for count in counts(known.threads, usual_threads).filter(count => count <= terms.count()) {
-    for threads in thread_layouts(count, terms.count()) {
-      for order in orders {
-        if not known.threads.is_empty() or is_usual(terms, known, threads, order) {
-          unfused.push(Scheme { order, threads })
-        }
-      }
-    }
-  }
+  thread_counts = counts(known.threads, usual_threads, terms.count())
+  unfused = orders.map(order => Scheme { order })
+    + thread_counts.flat_map(count => threaded(terms, known, orders, count))
+
+  prove every order in orders { unfused.has(Scheme { order }) }
+  prove every count in lane_counts { unfused.any(each => has_lanes(each.order, count)) }
+  prove every count in thread_counts { unfused.any(each => each.threads?.count == count) }
 
   // A plain sum has no multiplication to fuse.
   if not terms.is_dot_product() { return unfused }
-  unfused.flat_map(each => [each, Scheme { ..each, is_fused: true }])
+  both = unfused.flat_map(each => [each, Scheme { ..each, is_fused: true }])
+  prove every each in unfused { both.has(each) }
+  both
 }
 
-fn counts(known: [Count], usual: [Count]) -> List<Count> {
-  var chosen = if known.is_empty() { usual.sorted() } else { known.sorted() }
+spec fn has_lanes(order: Order, count: Int) -> Bool {
+  order is :lanes(lanes) and lanes.count == count
+}
+
+fn threaded(terms: Terms, known: Known, orders: [Order], count: Count) -> List<Scheme> {
+  claim if orders.has(:sequential) { result.any(each => each.threads?.count == count) }
+
+  thread_layouts(count, terms.count()).flat_map(threads => {
+    orders
+      .filter(order => not known.threads.is_empty() or is_usual(terms, known, threads, order))
+      .map(order => Scheme { order, threads })
+  })
+}
+
+// Usual counts above `max_guess` are skipped, as they'd only repeat other schemes.
+fn counts(known: [Count], usual: [Count], max_guess: Int) -> List<Count> {
+  claim every count in known { result.has(count) }
+
+  if known.is_empty() { return usual.filter(count => count <= max_guess) }
+
+  var chosen = known.sorted()
   chosen.dedup()
   chosen
 }
 
 fn single_thread_orders(lane_counts: [Count]) -> List<Order> {
+  claim result.has(:sequential)
+  claim every count in lane_counts { result.any(order => has_lanes(order, count)) }
+
   var orders: List<Order> = [:sequential, :backward]
   for tree in Tree.all { orders.push(:pairwise(tree)) }
   for count in lane_counts {

@@ -26,7 +26,7 @@ test "threads usually have the lanes of a real register" {
 }
 
 test "known counts replace the usual ones, and known threads run every order" {
-  tried = names(:f64, "1", 101, Known { lanes: [5, 5, Int.max_value()], threads: [7] })
+  tried = names(:f64, "1", 101, Known { lanes: [5, 5], threads: [7] })
   expect tried.has("threads7-ceil-pairs/lanes5-serial-masked")
   expect tried.has("threads7-even-serial/pairwise-blocked")
   expect tried.size == (5 + 7) * (1 + 3 * 2)

@@ -64,6 +64,13 @@ fn read_terms(format: Format, file: cli.FileOrDash) -> Terms {
   inputs
 }
 
+fn check_counts(option: Str, counts: [Count], inputs: Terms) {
+  limit = catalog.max_count(inputs)
+  if counts.any(count => count > limit) {
+    fail BadInput { message: "{option}: can't be more than {limit} for this input" }
+  }
+}
+
 fn answer(options: Options) -> Text {
   // The report is written from a trial of every scheme that was chosen.
   claim before report.write(_, trials, _) {
@@ -75,6 +82,8 @@ fn answer(options: Options) -> Text {
   a = read_result(options.format, "A", options.a.text())
   b = read_result(options.format, "B", options.b.text())
   question = Question { terms: read_terms(options.format, options.file), a, b, top: options.top }
+  check_counts("--lanes", options.lanes, question.terms)
+  check_counts("--threads", options.threads, question.terms)
   known = catalog.Known { lanes: options.lanes, threads: options.threads }
   trials = search.try_all(question.terms, catalog.schemes(question.terms, known))
   asked_for = options.explain.map(name => {

@@ -24,19 +24,19 @@ test "a fused dot product is told from an unfused one" with scenarios {
 test "a whole report, which has no words but these about a cause" with scenarios {
   with_tool(() => {
     input = "1e8 1.1\n0.3 0.7\n-1e8 1.1\n0.1 0.9\n"
-    result = run_command("- 0.3 0.29999999946286610 --top 2 --lanes 99 --threads 99", input: input)
+    result = run_command("- 0.2999999995 0.29999999946286610 --top 2", input: input)
     expect result == CommandResult {
       exit_code: 0,
       stdout: """
-        A dot product of 4 terms in f64, replayed under 10 schemes.
+        A dot product of 4 terms in f64, replayed under 64 schemes.
 
                        value                    bits                exact total - value
-          A            0.29999999999999999      0x3fd3333333333333  -2.776e-18
+          A            0.2999999995             0x3fd3333332a9c2d4  +5e-10
           B            0.2999999994628661       0x3fd33333329f8dc3  +5.371e-10
           exact total  0.299999999999999986122
 
-        A and B are 9,676,144 ulps apart.
-        A has only 1 of 17 significant digits. If printing cut it short, these aren't the machine's bits.
+        A and B are 668,945 ulps apart.
+        A has only 10 of 17 significant digits. If printing cut it short, these aren't the machine's bits.
 
         A: no scheme matches. Check that the inputs are exactly the machine's, and try its own
         --lanes and --threads. Threads that add their totals as they finish aren't replayed.
@@ -134,6 +134,20 @@ test "a machine's own lanes and threads are replayed, however short the input" w
     expect run_command("- 4 1 --lanes 8", input: "1e17\n3\n-1e17\n1\n").stdout
       .contains("lanes8-halves-masked")
     expect run_command("dot 0 1 --threads 4").stdout.contains("threads4-even-serial/sequential+fma")
+  })
+}
+
+test "a count far beyond the input is refused, and not skipped" with scenarios {
+  with_tool(() => {
+    option = each("--lanes", "--threads")
+    expect run_command("tenths 1 2 {option} 1024").exit_code == 0
+    for count in [1025, Int.max_value()] {
+      expect run_command("tenths 1 2 {option} 4 {option} {count}")
+        == refusal("{option}: can't be more than 1024 for this input")
+    }
+
+    expect run_command("- 1 2 {option} 1201", input: "1\n".repeat(600))
+      == refusal("{option}: can't be more than 1200 for this input")
   })
 }
 
