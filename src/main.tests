@@ -137,6 +137,15 @@ test "a machine's own lanes and threads are replayed, however short the input" w
   })
 }
 
+test "threads can be folded in halves, and narrowed lanes in pairs" with scenarios {
+  with_tool(() => {
+    input = "1e17\n0\n3\n0\n-1e17\n0\n1\n0\n"
+    expect run_command("- 4 1 --threads 4 --lanes 2", input: input).stdout
+      .contains("threads4-even-halves/sequential")
+    expect run_command("- 4 1 --explain lanes8-pairs-narrow", input: input).exit_code == 0
+  })
+}
+
 test "a count far beyond the input is refused, and not skipped" with scenarios {
   with_tool(() => {
     option = each("--lanes", "--threads")
