@@ -1,3 +1,5 @@
+import ./catalog { Known }
+import ./helpers { terms_of }
 import ./scheme { Leftovers, Split }
 
 // Writes each sum as a formula. A sum is a position in the log, where 0 is the empty sum.
@@ -81,4 +83,35 @@ test "every scheme adds each term exactly once" (
   threads = in_threads.map(((width, split, fold)) => Threads { count: width, split, fold })
   text = formula(order, count, threads).replace("(", "").replace(")", "")
   expect text.words().filter_map(word => word.to_int()).sorted() == List.filled_by(count, i => i)
+}
+
+fn lane_count(order: Order) -> Int? {
+  if order is :lanes(each) { each.count } else { none }
+}
+
+type TermCount = Int where 1 <= it <= 60
+
+test "given its counts, any scheme is tried, or one with those counts and the same additions" (
+  count: TermCount,
+  in_lanes: (Few, Fold, Leftovers)?,
+  in_threads: (Few, Split, Fold)?,
+) {
+  var known = Known {}
+  var orders = Tree.all.map(tree => Order.pairwise(tree)) + [:sequential, :backward]
+  if in_lanes is some((width, fold, leftovers)) {
+    orders = [lanes(width, fold, leftovers)]
+    known.lanes.push(width)
+  }
+
+  threads = in_threads.map(((width, split, fold)) => Threads { count: width, split, fold })
+  if threads is some(given) { known.threads.push(given.count) }
+
+  tried = catalog.schemes(terms_of(:f64, "1\n".repeat(count)), known)
+  for order in orders {
+    additions = formula(order, count, threads)
+    expect tried.any(other => {
+      (lane_count(other.order), other.threads?.count) == (lane_count(order), threads?.count)
+        and formula(other.order, count, other.threads) == additions
+    })
+  }
 }
