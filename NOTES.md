@@ -34,7 +34,8 @@
   the number of terms. A count that was asked for is always tried, or else refused if it's above both
   1,024 and twice the number of terms. Splits and folds that can't differ for a count are skipped.
 - Without `--threads`, a thread runs `sequential`, or under an even split `lanesN-halves-scalar` or
-  `-narrow`, where the lanes fill 128, 256 or 512 bits or were given by `--lanes`.
+  `-narrow`, where the lanes fill 128, 256 or 512 bits or were given by `--lanes`. The threads'
+  totals are then folded only serially or in pairs.
 - Errors are shown for each result's first match, or else for the nearest replay, marked as no match.
   A replay that overflowed shows where it first did, in place of its errors.
 - What's "lost" is the exact answer minus the rounded one. Losses are ranked by their exact size, with

@@ -72,30 +72,36 @@ fn single_thread_orders(lane_counts: [Count]) -> List<Order> {
   var orders: List<Order> = [:sequential, :backward]
   for tree in Tree.all { orders.push(:pairwise(tree)) }
   for count in lane_counts {
-    // There's only one way to fold two lanes.
+    // There's only one way to fold two lanes, and narrowing four leaves two.
     for fold in Fold.all.filter(fold => count > 2 or fold == :halves) {
       orders.push(:lanes(Lanes { count, fold, leftovers: :scalar }))
       orders.push(:lanes(Lanes { count, fold, leftovers: :masked }))
-    }
-
-    if count > 2 {
-      orders.push(:lanes(Lanes { count, fold: :halves, leftovers: :narrow }))
+      if count > 4 or (count > 2 and fold == :halves) {
+        orders.push(:lanes(Lanes { count, fold, leftovers: :narrow }))
+      }
     }
   }
 
   orders
 }
 
-// The splits are all the same if the terms divide evenly, and so are the folds of up to 3 threads.
+// The splits are all the same if the terms divide evenly, and so are the folds of two threads.
 fn thread_layouts(count: Count, term_count: Size) -> List<Threads> {
   splits = Split.all.filter(split => split == :even or term_count % count != 0)
-  folds: List<Fold> = if count > 3 { [:serial, :pairs] } else { [:serial] }
+  folds: List<Fold> = match count {
+    2 => [:serial]
+    3 => [:serial, :halves]  // Folding three in pairs is the same as serially.
+    else => [:serial, :pairs, :halves]
+  }
+
   splits.flat_map(split => folds.map(fold => Threads { count, split, fold }))
 }
 
 // Each scheme is another chance of a match by luck. So where the number of threads is a guess, they
-// only run a plain loop, or what a compiler makes of one under OpenMP.
+// only run a plain loop, or what a compiler makes of one under OpenMP, and aren't folded in halves.
 fn is_usual(terms: Terms, known: Known, threads: Threads, order: Order) -> Bool {
+  if threads.fold == :halves { return false }
+
   :lanes(lanes) = order else return order == :sequential
   is_likely_count =
     not known.lanes.is_empty() or register_bits.has(lanes.count * terms.format.width)

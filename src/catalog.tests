@@ -29,7 +29,7 @@ test "known counts replace the usual ones, and known threads run every order" {
   tried = names(:f64, "1", 101, Known { lanes: [5, 5], threads: [7] })
   expect tried.has("threads7-ceil-pairs/lanes5-serial-masked")
   expect tried.has("threads7-even-serial/pairwise-blocked")
-  expect tried.size == (5 + 7) * (1 + 3 * 2)
+  expect tried.size == (5 + 9) * (1 + 3 * 3)
 }
 
 test "the usual counts are those that README.md lists" {
