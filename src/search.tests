@@ -72,3 +72,8 @@ test "an infinity can match, but a NaN can't" {
   expect finding(input, F64.infinity()) is :lone(trial) and trial.scheme.order == :sequential
   expect finding(input, F64.nan()) is :unmatched(near) and Format.f64.is_nan(near.result)
 }
+
+test "the nearest replay is nearest in value, though floats crowd around zero" {
+  // The replays give 1 and 0.
+  expect finding("1e17\n3\n-1e17\n1", 0.001) is :unmatched(near) and near.result == float.zero
+}
