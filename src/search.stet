@@ -75,6 +75,17 @@ pub spec fn matching(format: Format, trials: [Trial], reported: Float) -> [Trial
   }
 }
 
+// Whether the trial's result is finite and as near in value as any other that is.
+spec fn is_nearest(format: Format, trial: Trial, trials: [Trial], reported: Float) -> Bool {
+  every other in trials {
+    if format.is_finite(other.result) {
+      format.is_finite(trial.result)
+        and (format.worth(trial.result) - format.worth(reported)).abs()
+          <= (format.worth(other.result) - format.worth(reported)).abs()
+    }
+  }
+}
+
 pub fn find(format: Format, trials: [Trial], reported: Float) -> Finding {
   require not trials.is_empty()
 
@@ -84,6 +95,11 @@ pub fn find(format: Format, trials: [Trial], reported: Float) -> Finding {
 
   // If several schemes match, none is singled out.
   claim (result is :ambiguous(_)) == (listed(result).size > 1)
+
+  // If none matches a finite result, no replay came nearer to it than the one that's offered.
+  claim if result is :unmatched(trial) and format.is_finite(reported) {
+    trials.has(trial) and is_nearest(format, trial, trials, reported)
+  }
 
   matches = if format.is_nan(reported) {
     []
