@@ -37,6 +37,7 @@
   `-narrow`, where the lanes fill 128, 256 or 512 bits or were given by `--lanes`. The threads'
   totals are then folded only serially or in pairs.
 - Errors are shown for each result's first match, or else for the nearest replay, marked as no match.
+  For a finite result, that's the first finite one with the smallest difference, if there is one.
   A replay that overflowed shows where it first did, in place of its errors.
 - What's "lost" is the exact answer minus the rounded one. Losses are ranked by their exact size, with
   the earlier first in a tie. The errors of unfused products are shown only as a total.

@@ -1,10 +1,12 @@
 // Replays every scheme, and finds the ones that give a reported result.
+import big
 import parallel
 import ./float { Float, Format }
 import ./ideal { Ideal }
 import ./replay { Machine }
 import ./scheme { Scheme }
 import ./terms { Terms }
+import ./total
 
 pub data Trial { scheme: Scheme, result: Float }
 
@@ -110,8 +112,34 @@ pub fn find(format: Format, trials: [Trial], reported: Float) -> Finding {
   if matches.size > 1 { return :ambiguous(matches) }
   if matches.size == 1 { return :lone(matches[0]) }
 
-  nearest = trials.min_by(trial => steps_apart(format, trial.result, reported))
-  :unmatched(nearest else panic("there's at least one trial"))
+  var nearest = trials[0]
+  for index, trial in trials {
+    invariant trials.has(nearest)
+    invariant if format.is_finite(reported) {
+      is_nearest(format, nearest, trials[..index], reported)
+    }
+
+    if is_nearer(format, trial.result, nearest.result, reported) { nearest = trial }
+  }
+
+  :unmatched(nearest)
+}
+
+// Whether x is nearer to the target than y is. Floats crowd around zero, so counting steps is only
+// for a target that has no value.
+fn is_nearer(format: Format, x: Float, y: Float, target: Float) -> Bool {
+  if not format.is_finite(target) {
+    return steps_apart(format, x, target) < steps_apart(format, y, target)
+  }
+
+  if not format.is_finite(x) or not format.is_finite(y) { return format.is_finite(x) }
+  distance(format, x, target).compare(distance(format, y, target)) < 0
+}
+
+fn distance(format: Format, x: Float, y: Float) -> big.Integer {
+  claim result.value() == (format.worth(x) - format.worth(y)).abs()
+
+  total.grains_of(format.unpack(x)).sub(total.grains_of(format.unpack(y))).abs()
 }
 
 // Returns how many steps from one float to the next lead from x to y. Both zeros count as one
