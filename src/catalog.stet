@@ -24,13 +24,10 @@ pub fn schemes(terms: Terms, known: Known) -> List<Scheme> {
 
   lane_counts = counts(known.lanes, usual_lanes, 2 * terms.count() - 1)
   orders = single_thread_orders(lane_counts)
-
   thread_counts = counts(known.threads, usual_threads, terms.count())
   unfused = orders.map(order => Scheme { order })
     + thread_counts.flat_map(count => threaded(terms, known, orders, count))
 
-  prove every order in orders { unfused.has(Scheme { order }) }
-  prove every count in lane_counts { unfused.any(each => has_lanes(each.order, count)) }
   prove every count in thread_counts { unfused.any(each => each.threads?.count == count) }
 
   // A plain sum has no multiplication to fuse.

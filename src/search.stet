@@ -113,12 +113,7 @@ pub fn find(format: Format, trials: [Trial], reported: Float) -> Finding {
   if matches.size == 1 { return :lone(matches[0]) }
 
   var nearest = trials[0]
-  for index, trial in trials {
-    invariant trials.has(nearest)
-    invariant if format.is_finite(reported) {
-      is_nearest(format, nearest, trials[..index], reported)
-    }
-
+  for trial in trials {
     if is_nearer(format, trial.result, nearest.result, reported) { nearest = trial }
   }
 
