@@ -3,9 +3,13 @@
 ## Open questions
 - Should threads that add their totals in the order they finish be replayed? That's a common cause of
   run-to-run differences under OpenMP, but trying every arrival order would match almost any result.
-  For now they aren't, and the report says so when nothing matches.
+  For now they aren't. The report says so only when nothing matches, which is rare: on a few hundred
+  random terms, such a result matches some other scheme by luck. Should every report say so?
 - Are x87 extended precision, flush-to-zero, other rounding modes or an f64 total of f32 terms wanted?
   The spec names none of them. Everything is replayed in one type, rounding to nearest with ties to even.
+  Results from x87 or an f64 total also tend to match other schemes by luck.
+- Should a total that starts at its first term, and not at +0, be replayed? If every term is -0, such a
+  machine gets -0, which now matches nothing.
 
 ## Rules that must always hold
 1. A scheme is listed as matching only when every bit agrees, and every scheme that was tried and
