@@ -1,26 +1,23 @@
 # Notes
 
 ## Open questions
-- Should threads that add their totals in the order they finish be replayed? That's a common cause of
-  run-to-run differences under OpenMP, but trying every arrival order would match almost any result.
-  For now they aren't. The report says so only when nothing matches, which is rare: on a few hundred
-  random terms, such a result matches some other scheme by luck. Should every report say so?
-- Are x87 extended precision, flush-to-zero, other rounding modes or an f64 total of f32 terms wanted?
-  The spec names none of them. Everything is replayed in one type, rounding to nearest with ties to even.
-  Results from x87 or an f64 total also tend to match other schemes by luck.
-- Should a total that starts at its first term, and not at +0, be replayed? If every term is -0, such a
-  machine gets -0, which now matches nothing.
+- Should a run that only B has a result for help to choose the schemes that A is tried under? There's one
+  set for all runs, so for now it does. Changing B's results never changes A's list, but adding such a
+  run can lengthen it, if that run is the longest or brings in a split.
 
 ## Rules that must always hold
-1. A scheme is listed as matching only when every bit agrees, and every scheme that was tried and
-   agrees is listed, unless the result is a NaN.
+1. A scheme is listed as matching a machine just when it was tried and gives every bit of each of that
+   machine's results, which number at least one and include no NaN. Neither the runs' order nor the
+   other machine's results change that list.
 2. Barring overflow, a replay's result plus its recorded rounding errors equals the exact total. A
    replay is said to have overflowed just when its result is an infinity or a NaN.
-3. If several schemes match, none is presented as the certain cause.
+3. However many schemes match, and however many runs agree, none is presented as the certain cause.
 4. Each replayed operation gives the bits that an IEEE 754 machine gives.
 5. Every scheme adds each of my terms exactly once.
 6. No addition that's left out of the table lost more than one that's in it, and each loss in
    the table is the one that went into the total.
+7. I'm told that no fixed order explains two runs only when they really have the same inputs and
+   different results.
 
 ## Other rules
 - A decimal input becomes the nearest float, and the exact total is that of those floats.
@@ -36,13 +33,26 @@
   those are the only products that it can fuse.
 - Usual lane counts of at least twice the number of terms are skipped, as are usual thread counts above
   the number of terms. A count that was asked for is always tried, or else refused if it's above both
-  1,024 and twice the number of terms. Splits and folds that can't differ for a count are skipped.
+  1,024 and twice the number of terms. With several runs, that number is the longest run's. Folds that
+  can't differ for a count are skipped, and so are splits if it divides every run's number of terms.
 - Without `--threads`, a thread runs `sequential`, or under an even split `lanesN-halves-scalar` or
   `-narrow`, where the lanes fill 128, 256 or 512 bits or were given by `--lanes`. The threads'
   totals are then folded only serially or in pairs.
-- Errors are shown for each result's first match, or else for the nearest replay, marked as no match.
-  For a finite result, that's the first finite one with the smallest difference, if there is one.
-  A replay that overflowed shows where it first did, in place of its errors.
+- For a single run, errors are shown for each result's first match, or else for the nearest replay,
+  marked as no match. For a finite result, that's the first finite one with the smallest difference, if
+  there is one. Its report has no caveat about luck.
+- A replay that overflowed shows where it first did, in place of its errors.
 - What's "lost" is the exact answer minus the rounded one. Losses are ranked by their exact size, with
   the earlier first in a tie. The errors of unfused products are shown only as a total.
 - Terms are numbered from 1, leaving out blank lines and comments.
+- With several runs, a result may be `none`, but not both of a run's. Every run is a sum, or every run a
+  dot product. `-` may be named once, and any other file is read each time that it's named. The first
+  bad run is named, but an incomplete triple is refused before any run is read.
+- With several runs, A and B always get separate verdicts, each over the runs that it has results for.
+  Errors are shown for the first match, on that machine's first run, and `--explain` replays run 1.
+- If no scheme matches all of a machine's runs, no errors are shown. The five schemes that agree in the
+  most runs are named, with ties in the order they were tried, and without any that agree in none.
+- Two runs have the same inputs if those are the same floats, bit for bit and in order, so swapping a
+  term's factors makes them different. Results differ if their bits do, but two NaNs never differ. The
+  pair that's named is the earliest run that differs so from an earlier one, and the first such one.
+- Counts have commas, but a run's number has none, like a term's.
