@@ -98,6 +98,43 @@ test "the additions that lost the most are shown for a match, and for a scheme t
   })
 }
 
+test "--top can show more than the usual five additions" with scenarios {
+  with_tool(() => {
+    terms = "-7.3 -3.3 -6.4 6.1 2.7 -6.3 -5.0 7.8 -9.0 3.5 -7.6 -4.1 -0.3 -8.4 -4.9 -5.5"
+    input = terms.replace(" ", "\n")
+    result = run_command("--top 7 - 0xc047fffffffffffe 0xc047fffffffffffe", input: input)
+    expect result == CommandResult {
+      exit_code: 0,
+      stdout: """
+        A sum of 16 terms in f64, replayed under 114 schemes.
+
+                       value                    bits                exact total - value
+          A            -47.999999999999986      0xc047fffffffffffe  -1.438e-14
+          B            -47.999999999999986      0xc047fffffffffffe  -1.438e-14
+          exact total  -48.0000000000000001665
+
+        A and B have the same bits.
+
+        A and B: 1 scheme matches bit for bit. One that wasn't tried might match too.
+          backward
+
+          Replay of backward (the one match)
+          It lost -1.438e-14 against the exact total: -1.438e-14 in 11 rounded additions.
+
+           lost most  by adding  to           which gave
+          -3.553e-15  term 7     terms 8-16   -33.5
+          -2.665e-15  term 6     terms 7-16   -39.799999999999997
+          -2.665e-15  term 5     terms 6-16   -37.099999999999994
+          -2.665e-15  term 2     terms 3-16   -40.699999999999989
+          -2.665e-15  term 1     terms 2-16   -47.999999999999986
+          +1.776e-15  term 12    terms 13-16  -23.200000000000003
+          +1.776e-15  term 11    terms 12-16  -30.800000000000004
+
+        """,
+    }
+  })
+}
+
 test "the nearest replay is marked as no match, and an overflow is located" with scenarios {
   with_tool(() => {
     expect run_command("tenths 1 1").stdout
