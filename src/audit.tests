@@ -7,7 +7,7 @@ import ./search
 type TermCount = Int where 1 <= it <= 40
 
 fn some_scheme(terms: Terms, choice: u16) -> Scheme {
-  schemes = catalog.schemes(terms, catalog.Known {})
+  schemes = catalog.schemes(catalog.Shape.of(terms), catalog.Known {})
   schemes[choice % schemes.size]
 }
 

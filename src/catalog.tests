@@ -1,8 +1,7 @@
-import ./float { Format }
 import ./helpers { terms_of }
 
 fn names(format: Format, line: Str, count: Size, known: Known = Known {}) -> List<Text> {
-  schemes(terms_of(format, "{line}\n".repeat(count)), known).map(scheme => scheme.name())
+  schemes(Shape.of(terms_of(format, "{line}\n".repeat(count))), known).map(scheme => scheme.name())
 }
 
 test "a short sum has few schemes" {
@@ -55,4 +54,34 @@ test "a guessed count of threads runs each register's lanes, or the known ones" 
       + "lanes8-halves-scalar lanes8-halves-narrow"
   expect orders_in_threads(:f32, Known { lanes: [5] })
     == "sequential lanes5-halves-scalar lanes5-halves-narrow"
+}
+
+fn sums(take term_counts: List<Size>) -> Shape {
+  Shape { format: :f64, is_dot_product: false, term_counts }
+}
+
+fn names_for_runs(take term_counts: List<Size>) -> List<Text> {
+  schemes(sums(term_counts), Known {}).map(scheme => scheme.name())
+}
+
+test "the longest run decides which counts are skipped or refused" {
+  expect names_for_runs([1, 17, 2]) == names(:f64, "1", 17)
+  expect max_count(sums([3, 600, 5])) == 1200
+}
+
+test "a split is skipped only if the threads divide every run evenly" {
+  tried = names_for_runs([6, 12, 9])
+  expect not tried.has("threads3-floor-serial/sequential")
+  for count in [2, 4, 6, 12] { expect tried.has("threads{count}-floor-serial/sequential") }
+}
+
+type TermCount = Int where 1 <= it <= 70
+
+test "the runs' order doesn't change the schemes, or their order" (
+  a: TermCount,
+  b: TermCount,
+  c: TermCount,
+) {
+  expect names_for_runs([a, b, c]) == names_for_runs([b, c, a])
+  expect names_for_runs([a, b, c]) == names_for_runs([b, a, c])
 }

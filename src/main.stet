@@ -5,7 +5,7 @@
 import cli
 import io
 import system
-import ./catalog
+import ./catalog { Shape }
 import ./float { Format }
 import ./number { Reported }
 import ./report { Question }
@@ -64,8 +64,8 @@ fn read_terms(format: Format, file: cli.FileOrDash) -> Terms {
   inputs
 }
 
-fn check_counts(option: Str, counts: [Count], inputs: Terms) {
-  limit = catalog.max_count(inputs)
+fn check_counts(option: Str, counts: [Count], shape: Shape) {
+  limit = catalog.max_count(shape)
   if counts.any(count => count > limit) {
     fail BadInput { message: "{option}: can't be more than {limit} for this input" }
   }
@@ -82,10 +82,11 @@ fn answer(options: Options) -> Text {
   a = read_result(options.format, "A", options.a.text())
   b = read_result(options.format, "B", options.b.text())
   question = Question { terms: read_terms(options.format, options.file), a, b, top: options.top }
-  check_counts("--lanes", options.lanes, question.terms)
-  check_counts("--threads", options.threads, question.terms)
+  shape = Shape.of(question.terms)
+  check_counts("--lanes", options.lanes, shape)
+  check_counts("--threads", options.threads, shape)
   known = catalog.Known { lanes: options.lanes, threads: options.threads }
-  trials = search.try_all(question.terms, catalog.schemes(question.terms, known))
+  trials = search.try_all(question.terms, catalog.schemes(shape, known))
   asked_for = options.explain.map(name => {
     trials.first_where(trial => trial.scheme.name() == name) else fail BadInput {
       message: "--explain: \"{name}\" isn't one of the schemes that were tried",

@@ -106,7 +106,7 @@ test "given its counts, any scheme is tried, or one with those counts and the sa
   threads = in_threads.map(((width, split, fold)) => Threads { count: width, split, fold })
   if threads is some(given) { known.threads.push(given.count) }
 
-  tried = catalog.schemes(terms_of(:f64, "1\n".repeat(count)), known)
+  tried = catalog.schemes(catalog.Shape.of(terms_of(:f64, "1\n".repeat(count))), known)
   for order in orders {
     additions = formula(order, count, threads)
     expect tried.any(other => {

@@ -39,7 +39,8 @@ test "every scheme gives the bits that the processor does" (
   is_dot_product: Bool,
 ) {
   terms = helpers.awkward_terms(format, seed, count, is_dot_product)
-  for trial in try_all(terms, catalog.schemes(terms, catalog.Known { lanes: [4], threads: [3] })) {
+  schemes = catalog.schemes(catalog.Shape.of(terms), catalog.Known { lanes: [4], threads: [3] })
+  for trial in try_all(terms, schemes) {
     var log = NoLog {}
     hardware = Hardware { terms, is_fused: trial.scheme.is_fused }
     expect trial.result == hardware.run(edit log, trial.scheme, count)
