@@ -1,0 +1,91 @@
+// Weighs several runs of the same two machines together. A run is named by its index, from 0.
+import parallel
+import ./float { Float }
+import ./ideal
+import ./number { Reported }
+import ./scheme { Scheme }
+import ./search
+import ./terms { Terms }
+
+// One of the two machines.
+pub table Side | label: Str {
+  a            | "A"
+  b            | "B"
+}
+
+// A result is none if that machine wasn't run.
+pub data Run { file: Text, terms: Terms, a: Reported?, b: Reported? }
+
+pub fn Run.reported(self, side: Side) -> Reported? {
+  match side {
+    :a => @a
+    :b => @b
+  }
+}
+
+// What one scheme gives in each run.
+pub data Track { scheme: Scheme, results: List<Float> }
+
+pub type Series { pub readonly runs: List<Run>, pub readonly tracks: List<Track> }
+  // Every scheme is replayed on every run, and gives the bits that an IEEE 754 machine would.
+  claim every track in @tracks {
+    track.results == @runs.map(run => ideal.result_of(run.terms, track.scheme))
+  }
+
+pub fn Series.new(take runs: List<Run>, schemes: [Scheme]) -> Series {
+  claim result.runs == old runs and result.schemes() == schemes
+
+  tracks = parallel.map(schemes, scheme => Track {
+    scheme,
+    results: runs.map(run => search.result_of(run.terms, scheme)),
+  })
+
+  Series { runs, tracks }
+}
+
+pub spec fn Series.schemes(self) -> [Scheme] { @tracks.map(track => track.scheme) }
+
+// Whether the scheme gives every bit of the machine's result in this run, which isn't a NaN.
+pub spec fn agrees(scheme: Scheme, run: Run, side: Side) -> Bool {
+  run.reported(side) is some(reported)
+    and not run.terms.format.is_nan(reported.value)
+    and ideal.result_of(run.terms, scheme).bits == reported.value.bits
+}
+
+// The schemes that give each of the machine's results, of which there's at least one.
+pub spec fn matching(schemes: [Scheme], runs: [Run], side: Side) -> [Scheme] {
+  schemes.filter(scheme => {
+    runs.any(run => run.reported(side) is not none)
+      and runs.all(run => run.reported(side) is none or agrees(scheme, run, side))
+  })
+}
+
+pub type Outcome = not_run | hit | miss
+
+fn Run.outcome(self, side: Side, replayed: Float) -> Outcome {
+  reported = @reported(side) else return :not_run
+  if replayed == reported.value and not @terms.format.is_nan(replayed) { :hit } else { :miss }
+}
+
+// How one scheme did against one machine. `outcomes` has an item for each run.
+pub data Score { scheme: Scheme, outcomes: List<Outcome>, hits: Size, first_miss: Int? }
+
+fn Series.score(self, track: Track, side: Side) -> Score {
+  outcomes = List.filled_by(@runs.size, index => @runs[index].outcome(side, track.results[index]))
+  hits = outcomes.count(outcome => outcome == :hit)
+  first_miss = outcomes.find(:miss)
+  Score { scheme: track.scheme, outcomes, hits, first_miss }
+}
+
+pub fn Series.scores(self, side: Side) -> List<Score> { @tracks.map(track => @score(track, side)) }
+
+pub fn Series.matches(self, side: Side) -> List<Scheme> {
+  claim result == matching(@schemes(), @runs, side)
+
+  @tracks
+    .filter(track => {
+      score = @score(track, side)
+      score.hits > 0 and score.first_miss is none
+    })
+    .map(track => track.scheme)
+}

@@ -1,0 +1,55 @@
+import ./helpers { from_hardware, terms_of }
+
+fn reported(value: F64?) -> Reported? {
+  value.map(x => Reported { value: from_hardware(:f64, x), few_digits: none })
+}
+
+// The input's lines are separated by commas.
+fn run(input: Str, a: F64?, b: F64? = none) -> Run {
+  Run { file: "", terms: terms_of(:f64, input.replace(",", "\n")), a: reported(a), b: reported(b) }
+}
+
+fn weigh(take runs: List<Run>) -> Series {
+  schemes = [
+    Scheme { order: :sequential },
+    Scheme { order: :backward },
+    Scheme { order: :pairwise(:topdown) },
+  ]
+  Series(runs, schemes)
+}
+
+fn match_names(take runs: List<Run>, side: Side = :a) -> Text {
+  weigh(runs).matches(side).map(scheme => scheme.name()).join(" ")
+}
+
+// The three schemes give 0.6000000000000001, 0.6 and 0.6 for the first, and 1, 0 and 0 for the
+// second. For the third, they give 0, 1 and 0.
+const tenths = "0.1,0.2,0.3"
+const one_last = "1e17,3,-1e17,1"
+const one_first = "1,1e17,3,-1e17"
+
+test "each run can only narrow the schemes that match" {
+  expect match_names([run(tenths, 0.6), run(one_last, 0.0)]) == "backward pairwise-topdown"
+  expect match_names([run(tenths, 0.6), run(one_first, 1.0)]) == "backward"
+  expect match_names([run(one_last, 1.0), run(one_first, 1.0)]) == ""
+}
+
+test "a machine is weighed only on the runs that it has results for, and needs one" {
+  runs: List<Run> = [run(tenths, none, 0.6), run(one_last, 1.0), run(one_first, none, 0.0)]
+  expect match_names(runs, :a) == "sequential"
+  expect match_names(runs, :b) == "pairwise-topdown"
+  expect match_names([run(tenths, 0.6), run(one_last, 0.0)], :b) == ""
+}
+
+test "one NaN, or one zero of the wrong sign, leaves no match" {
+  overflowing = "1e308,1e308,-1e308,-1e308"
+  expect match_names([run("1", 1.0), run(overflowing, F64.infinity())]) == "sequential"
+  expect match_names([run("1", 1.0), run(overflowing, F64.nan())]) == ""
+  expect match_names([run("1", 1.0), run("1,-1", -0.0)]) == ""
+}
+
+test "a score counts the hits that come after a miss" {
+  runs: List<Run> = [run(tenths, none, 0.6), run(one_last, 0.0), run(one_first, 0.0)]
+  expect weigh(runs).scores(:a).map(score => (score.hits, score.first_miss else -1))
+    == [(1, 1), (1, 2), (2, -1)]
+}
