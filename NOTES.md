@@ -47,7 +47,7 @@
 - Terms are numbered from 1, leaving out blank lines and comments.
 - With several runs, a result may be `none`, but not both of a run's. Every run is a sum, or every run a
   dot product. `-` may be named once, and any other file is read each time that it's named. The first
-  bad run is named, but an incomplete triple is refused before any run is read.
+  bad run is named, and an incomplete triple counts as one.
 - With several runs, A and B always get separate verdicts, each over the runs that it has results for.
   Errors are shown for the first match, on that machine's first run, and `--explain` replays run 1.
 - If no scheme matches all of a machine's runs, no errors are shown. The five schemes that agree in the

@@ -1,4 +1,4 @@
-// whysum FILE A B
+// whysum FILE A B [FILE A B]...
 //
 // Exits with 0 once it has printed a report, whether or not anything matched, with 2 for a bad
 // command line or input, and with 3 if the report couldn't be written.
@@ -9,29 +9,36 @@ import ./catalog { Shape }
 import ./float { Format }
 import ./number { Reported }
 import ./report { Question }
-import ./scheme { Count }
+import ./scheme { Count, Scheme }
 import ./search
+import ./series { Run, Series }
+import ./series_report
 import ./terms { BadLine, Terms }
 
 // Explains why two machines got different results, A and B, for one sum or dot product.
 //
 // Each line of FILE has a term, or two factors with a space between them. A number is a decimal, a
 // hex float such as 0x1.8p3, or a float's bits such as 0x4028000000000000.
+//
+// Several runs of the same two machines are weighed together. A result may then be none, where that
+// machine wasn't run.
 data Options {
-  file: cli.FileOrDash,   // the inputs, or - for standard input
-  a: cli.AnyText,         // one machine's result
-  b: cli.AnyText,         // the other's
-  format: Format = :f64,  // the type that they calculated in
-  lanes: List<Count>,     // try N lanes in place of the usual counts
-  threads: List<Count>,   // try N threads in place of the usual counts, with every order
-  top: Size = 5,          // show the N additions that lost the most
-  explain: List<Text>,    // also show what this scheme lost
+  file: Text,               // the inputs, or - for standard input
+  a: cli.AnyText,           // one machine's result
+  b: cli.AnyText,           // the other's
+  more: List<cli.AnyText>,  // more runs
+  format: Format = :f64,    // the type that they calculated in
+  lanes: List<Count>,       // try N lanes in place of the usual counts
+  threads: List<Count>,     // try N threads in place of the usual counts, with every order
+  top: Size = 5,            // show the N additions that lost the most
+  explain: List<Text>,      // also show what this scheme lost
 }
 
 Options is cli.Cli {
   file as "FILE",
   a as "A",
   b as "B",
+  more as "FILE A B",
   format as "--type",
   lanes as "--lanes N",
   threads as "--threads N"
@@ -48,9 +55,25 @@ fn read_result(format: Format, label: Str, word: Str) -> Reported {
   }
 }
 
-fn read_terms(format: Format, file: cli.FileOrDash) -> Terms {
+// Every operand is parsed as text, since cli has no type for a list that mixes files with results
+// such as -inf. Only an argument can become a path, so this finds the one that has the file's name.
+fn path_named(file: Str) -> Path? {
+  if file == "-" { return none }
+  if file.is_empty() {
+    fail BadInput { message: "FILE: the path is empty (see --help)" }
+  }
+
+  for argument in Env.args() {
+    if argument == file { return "{argument}" }
+  }
+
+  panic("every operand is an argument")
+}
+
+fn read_terms(format: Format, file: Str) -> Terms {
+  path = path_named(file)
   var inputs = Terms(format), line_number = 0
-  io.reader_or_stdin(file.path()).each_line(line => {
+  io.reader_or_stdin(path).each_line(line => {
     line_number += 1
     inputs.add_line(line)
   }) catch e {
@@ -64,6 +87,38 @@ fn read_terms(format: Format, file: cli.FileOrDash) -> Terms {
   inputs
 }
 
+fn read_run(format: Format, words: [Text], earlier: [Run]) -> Run {
+  [file, a_word, b_word] = words else fail BadInput { message: "needs all of FILE A B" }
+  a = if a_word == "none" { none } else { read_result(format, "A", a_word) }
+  b = if b_word == "none" { none } else { read_result(format, "B", b_word) }
+  if a is none and b is none { fail BadInput { message: "A and B can't both be none" } }
+  if file == "-" and earlier.any(run => run.file == "-") {
+    fail BadInput { message: "standard input can only be named once" }
+  }
+
+  inputs = read_terms(format, file)
+  if earlier.first() is some(first) and first.terms.is_dot_product() != inputs.is_dot_product() {
+    fail BadInput { message: "it's a {inputs.kind()}, but the first run is a {first.terms.kind()}" }
+  }
+
+  Run { file, terms: inputs, a, b }
+}
+
+fn read_runs(options: Options) -> List<Run> {
+  first: List<Text> = [options.file, options.a.text(), options.b.text()]
+  operands = first + options.more.map(word => word.text())
+  var runs = List<Run>()
+  for words in operands.chunks(3) {
+    run = read_run(options.format, words, runs) catch e {
+      fail BadInput { message: "run {runs.size + 1}: {e.message}" }
+    }
+
+    runs.push(run)
+  }
+
+  runs
+}
+
 fn check_counts(option: Str, counts: [Count], shape: Shape) {
   limit = catalog.max_count(shape)
   if counts.any(count => count > limit) {
@@ -71,7 +126,13 @@ fn check_counts(option: Str, counts: [Count], shape: Shape) {
   }
 }
 
-fn answer(options: Options) -> Text {
+fn choose_schemes(options: Options, shape: Shape) -> List<Scheme> {
+  check_counts("--lanes", options.lanes, shape)
+  check_counts("--threads", options.threads, shape)
+  catalog.schemes(shape, catalog.Known { lanes: options.lanes, threads: options.threads })
+}
+
+fn answer_one(options: Options) -> Text {
   // The report is written from a trial of every scheme that was chosen.
   claim before report.write(_, trials, _) {
     last catalog.schemes returned chosen and trials.map(trial => trial.scheme) == chosen
@@ -82,11 +143,8 @@ fn answer(options: Options) -> Text {
   a = read_result(options.format, "A", options.a.text())
   b = read_result(options.format, "B", options.b.text())
   question = Question { terms: read_terms(options.format, options.file), a, b, top: options.top }
-  shape = Shape.of(question.terms)
-  check_counts("--lanes", options.lanes, shape)
-  check_counts("--threads", options.threads, shape)
-  known = catalog.Known { lanes: options.lanes, threads: options.threads }
-  trials = search.try_all(question.terms, catalog.schemes(shape, known))
+
+  trials = search.try_all(question.terms, choose_schemes(options, Shape.of(question.terms)))
   asked_for = options.explain.map(name => {
     trials.first_where(trial => trial.scheme.name() == name) else fail BadInput {
       message: "--explain: \"{name}\" isn't one of the schemes that were tried",
@@ -96,13 +154,39 @@ fn answer(options: Options) -> Text {
   report.write(question, trials, asked_for)
 }
 
+fn answer_several(options: Options) -> Text {
+  // The report is written from the runs that were read, under every scheme that was chosen.
+  claim before series_report.write(weighed) {
+    (last read_runs returned runs and weighed.runs == runs)
+      and (last catalog.schemes returned chosen and weighed.schemes() == chosen)
+  }
+
+  claim if succeeds { last series_report.write returned text and result == text }
+
+  runs = read_runs(options)
+  schemes = choose_schemes(options, series.shape_of(runs))
+  series_report.write(Series(runs, schemes))
+}
+
+fn answer(options: Options) -> Text {
+  claim if succeeds and options.more.is_empty() { last answer_one returned text and result == text }
+  claim if succeeds and not options.more.is_empty() {
+    last answer_several returned text and result == text
+  }
+
+  if options.more.is_empty() { answer_one(options) } else { answer_several(options) }
+}
+
 fn main() -> u8 {
   // A run that has a report, and exits with 0, has printed that report and nothing else.
   claim if result == 0 {
     every answer returned text { io.printed() == text.bytes }
   }
 
-  options = cli.read<Options>("whysum") catch e { return cli.report(e) }
+  // After cli.read, the limits would allow only the operands that are declared as files.
+  arguments = Env.args()
+  words = arguments.map(argument => argument[..])
+  options = cli.parse<Options>("whysum", words) catch e { return cli.report(e) }
   text = answer(options) catch e {
     return io.report(2, "whysum: {system.unquoted_line(e.message)}")
   }

@@ -1,5 +1,5 @@
 // These tests run the real main on a simulated machine.
-import server/scenarios { CommandResult, run_command, start_command }
+import server/scenarios { CommandResult, run_command, start_command, write_file }
 
 fn with_tool(scene: fn()) {
   files = [("tenths", "0.1\n0.2\n0.3\n"), ("dot", "0.1 0.1\n-0.1 0.1\n")]
@@ -218,5 +218,105 @@ test "a reader that goes away ends the tool with 141" with scenarios {
     process = start_command("tenths 1 2")
     process.close_output()
     expect process.wait_for_exit(1m) == 141
+  })
+}
+
+// The tests below are of several runs.
+
+test "the table counts each run's matches and those left, and warnings follow by run"
+    with scenarios {
+  with_tool(() => {
+    arguments = "tenths 0.6 0.6000000000000001 - none 4 tenths 0x3fe3333333333334 none"
+    expect run_command(arguments, input: "1e17\n3\n-1e17\n1\n").stdout.starts_with("""
+      3 runs of a sum in f64, replayed under 38 schemes.
+
+        run  terms  match A  left  match B  left  file
+          1      3        3     3       35    35  tenths
+          2      4        -     -        5     5  -
+          3      3       35     0        -     -  tenths
+
+      Run 1: A has only 1 of 17 significant digits. If printing cut it short, these aren't the machine's bits.
+      Run 1: B has only 16 of 17 significant digits. If printing cut it short, these aren't the machine's bits.
+      Run 2: B has only 1 of 17 significant digits. If printing cut it short, these aren't the machine's bits.
+
+      """)
+  })
+}
+
+test "counts have commas" with scenarios {
+  with_tool(() => {
+    write_file("zeros", "0\n".repeat(1001))
+    expect run_command(
+      "--threads 5 --threads 6 --threads 8 zeros 0x0p0 none zeros none 0x0p0"
+    ).stdout
+      .starts_with("""
+        2 runs of a sum in f64, replayed under 1,400 schemes.
+
+          run  terms  match A   left  match B   left  file
+            1  1,001    1,400  1,400        -      -  zeros
+            2  1,001        -      -    1,400  1,400  zeros
+
+        """)
+  })
+}
+
+test "the first bad run is named" with scenarios {
+  with_tool(() => {
+    write_file("blank", "# nothing\n")
+    write_file("comma", "1\n1,5\n")
+    (bad, message) = each(
+      ("tenths none none", "A and B can't both be none"),
+      ("dot 1 2", "it's a dot product, but the first run is a sum"),
+      ("- 1 2", "standard input can only be named once"),
+      ("x 1 2", "\"x\": no such file or folder"),
+      ("'' 1 2", "FILE: the path is empty (see --help)"),
+      ("blank 1 2", "the input has no numbers"),
+      ("comma 1 2", "line 2: \"1,5\" isn't a number"),
+      ("tenths None 2", "result A: \"None\" isn't a number"),
+      (
+        "tenths none 0.10000000000000000001",
+        "result B: \"0.10000000000000000001\" isn't a value of the type, so check --type",
+      ),
+    )
+    expect run_command("- 1 2 {bad}", input: "1") == refusal("run 2: {message}")
+    expect run_command("- 1 2 tenths 1 none {bad} tenths one two tenths", input: "1")
+      == refusal("run 3: {message}")
+  })
+}
+
+test "run 1 is refused like any other, and so is an incomplete triple" with scenarios {
+  with_tool(() => {
+    expect run_command("tenths none none x 1 2") == refusal("run 1: A and B can't both be none")
+    expect run_command("'' 1 2 x 1 2") == refusal("run 1: FILE: the path is empty (see --help)")
+    expect run_command("dot 1 2 tenths 1 2")
+      == refusal("run 2: it's a sum, but the first run is a dot product")
+    expect run_command(each("tenths 1 2 tenths", "tenths 1 2 tenths 1"))
+      == refusal("run 2: needs all of FILE A B")
+  })
+}
+
+test "a single run still needs both results" with scenarios {
+  with_tool(() => {
+    expect run_command("tenths none 1") == refusal("result A: \"none\" isn't a number")
+  })
+}
+
+test "a later run's results may start with a minus sign, and its file may be named like one"
+    with scenarios {
+  with_tool(() => {
+    write_file("none", "1\n")
+    expect run_command("tenths none 2 none -inf -nan --top 1 tenths -1e-5 -0x1p3").stdout
+      .starts_with("3 runs of a sum")
+  })
+}
+
+test "a count is refused by the longest run" with scenarios {
+  with_tool(() => {
+    write_file("long", "1\n".repeat(600))
+    option = each("--lanes", "--threads")
+    runs = "tenths 1 2 long 1 2 tenths 1 2"
+    expect run_command("{runs} {option} 1200").exit_code == 0
+    expect run_command("{runs} {option} 1201")
+      == refusal("{option}: can't be more than 1200 for this input")
   })
 }

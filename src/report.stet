@@ -55,8 +55,8 @@ pub fn write(question: Question, trials: [Trial], asked_for: [Trial]) -> Text {
 
 fn introduction(question: Question, scheme_count: Size, exact_total: big.Integer) -> Text {
   Question { terms, a, b, .. } = question
-  kind = if terms.is_dot_product() { "dot product" } else { "sum" }
-  var out = "A {kind} of {terms.count().with_noun("term", "terms")} in {terms.format.name}, "
+  var out =
+    "A {terms.kind()} of {terms.count().with_noun("term", "terms")} in {terms.format.name}, "
   out.add("replayed under {scheme_count.with_commas()} schemes.\n\n")
   out.add(overview(terms.format, a.value, b.value, exact_total))
   out + digits_warning(terms.format, "A", a) + digits_warning(terms.format, "B", b)
@@ -138,7 +138,7 @@ fn difference(format: Format, a: Float, b: Float) -> Text {
   "are {steps.text().with_commas()} {if steps == 1 { "ulp" } else { "ulps" }} apart"
 }
 
-fn digits_warning(format: Format, label: Str, reported: Reported) -> Text {
+pub fn digits_warning(format: Format, label: Str, reported: Reported) -> Text {
   count = reported.few_digits else return ""
   "{label} has only {count} of {format.digits} significant digits. If printing cut it short, "
     + "these aren't the machine's bits.\n"
@@ -209,7 +209,7 @@ fn span_text(span: Span) -> Text {
   if span.count == span.last - span.first + 1 { range } else { "{span.count} of {range}" }
 }
 
-fn indented_table(rows: [List<Text>], alignments: [Align]) -> Text {
+pub fn indented_table(rows: [List<Text>], alignments: [Align]) -> Text {
   unicode.format_table(rows, alignments).lines().map(line => "  {line.trim_end()}\n").join("")
 }
 

@@ -1,5 +1,6 @@
 // Weighs several runs of the same two machines together. A run is named by its index, from 0.
 import parallel
+import ./catalog { Shape }
 import ./float { Float }
 import ./ideal
 import ./number { Reported }
@@ -21,6 +22,11 @@ pub fn Run.reported(self, side: Side) -> Reported? {
     :a => @a
     :b => @b
   }
+}
+
+// The runs all have one format, and are all sums or all dot products.
+pub fn shape_of(runs: [Run]) -> Shape {
+  Shape { ..Shape.of(runs[0].terms), term_counts: runs.map(run => run.terms.count()) }
 }
 
 // What one scheme gives in each run.

@@ -44,6 +44,10 @@ pub fn Terms.count(self) -> Size { @addends.size }
 
 pub fn Terms.is_dot_product(self) -> Bool { not @factors.is_empty() }
 
+pub fn Terms.kind(self) -> Str {
+  if @is_dot_product() { "dot product" } else { "sum" }
+}
+
 // Returns a term's value before any rounding.
 pub fn Terms.exact(self, index: Int) -> Exact {
   claim result.worth() == @worth(index)
