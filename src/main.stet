@@ -143,7 +143,6 @@ fn answer_one(options: Options) -> Text {
   a = read_result(options.format, "A", options.a.text())
   b = read_result(options.format, "B", options.b.text())
   question = Question { terms: read_terms(options.format, options.file), a, b, top: options.top }
-
   trials = search.try_all(question.terms, choose_schemes(options, Shape.of(question.terms)))
   asked_for = options.explain.map(name => {
     trials.first_where(trial => trial.scheme.name() == name) else fail BadInput {
@@ -156,7 +155,7 @@ fn answer_one(options: Options) -> Text {
 
 fn answer_several(options: Options) -> Text {
   // The report is written from the runs that were read, under every scheme that was chosen.
-  claim before series_report.write(weighed) {
+  claim before series_report.write(weighed, _) {
     (last read_runs returned runs and weighed.runs == runs)
       and (last catalog.schemes returned chosen and weighed.schemes() == chosen)
   }
@@ -165,7 +164,7 @@ fn answer_several(options: Options) -> Text {
 
   runs = read_runs(options)
   schemes = choose_schemes(options, series.shape_of(runs))
-  series_report.write(Series(runs, schemes))
+  series_report.write(Series(runs, schemes), options.top)
 }
 
 fn answer(options: Options) -> Text {

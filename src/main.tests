@@ -223,6 +223,11 @@ test "a reader that goes away ends the tool with 141" with scenarios {
 
 // The tests below are of several runs.
 
+// Writes a line for each word. A * stands between two factors.
+fn write_terms(path: Str, words: Str) {
+  write_file(path, words.words().map(word => "{word.replace("*", " ")}\n").join(""))
+}
+
 test "the table counts each run's matches and those left, and warnings follow by run"
     with scenarios {
   with_tool(() => {
@@ -318,5 +323,125 @@ test "a count is refused by the longest run" with scenarios {
     expect run_command("{runs} {option} 1200").exit_code == 0
     expect run_command("{runs} {option} 1201")
       == refusal("{option}: can't be more than 1200 for this input")
+  })
+}
+
+test "three runs leave one scheme for each machine" with scenarios {
+  with_tool(() => {
+    write_terms(
+      "one.txt",
+      """
+        7.5*-3.2 8.6*-1.7 3.6*0.4 -0.8*-8.0 0.7*-7.8 1.5*4.2 -6.6*-5.3 -4.1*3.0 -4.0*-6.7
+        9.0*6.0 -7.6*-6.3 6.7*-2.2 -7.8*-1.2 7.9*1.5 -3.1*5.9 -6.1*8.0 3.7*-0.9 -2.0*2.4 1.4*2.5
+        -5.4*6.7 -2.9*9.3
+        """,
+    )
+    write_terms(
+      "two.txt",
+      """
+        -2.2*-4.0 8.6*-2.3 2.1*-0.8 -2.4*-6.5 -2.8*8.7 6.1*4.0 -0.5*9.7 -2.1*-4.0 -3.9*5.1
+        4.2*-6.9 7.6*3.3 -6.8*-7.6 -7.4*3.7 -0.5*-4.0 -3.4*-2.2 -7.6*-0.3 9.8*-4.4 6.2*-8.8
+        -3.8*-6.2 -3.2*6.2 9.4*3.0 7.7*4.3 9.3*0.4 -5.6*8.3 -5.1*0.7 -7.6*-0.1 -9.5*1.6 -7.2*5.6
+        0.2*-7.7 -9.7*-2.2 9.5*-9.4 -2.9*6.3 -0.2*-3.8 0.2*-6.2 6.9*-5.6
+        """,
+    )
+    write_terms(
+      "more/three.txt",
+      """
+        -7.4*-5.0 -1.1*-8.0 7.2*-6.0 6.8*-3.9 7.9*3.1 1.9*6.4 9.7*5.4 -7.3*-1.6 -6.9*-1.5
+        -2.6*3.9 -7.3*2.3 2.6*5.4 1.0*-2.2 -5.5*6.1 8.8*-4.3 7.3*1.7 -8.8*1.1 0.4*-9.5 9.9*-1.7
+        5.5*-7.2 7.3*5.9 4.7*-6.1 -4.4*-4.4 2.3*-3.4 6.8*-8.1 -1.9*6.5 7.6*1.9 -8.7*0.4
+        -0.7*-2.4 -8.3*2.1 1.0*4.2 -1.2*-7.6 9.6*5.7 -7.3*7.4 -1.3*3.2 0.8*7.1 -1.8*-3.2
+        -6.0*-9.2
+        """,
+    )
+    arguments = "--top 2 one.txt 0xc01beb851eb85204 0xc01beb851eb851f3 two.txt 0xc06e3a8f5c28f5c4 "
+      + "0xc06e3a8f5c28f5c4 more/three.txt 0xc03a9eb851eb8518 0xc03a9eb851eb8516"
+    expect run_command(arguments) == CommandResult {
+      exit_code: 0,
+      stdout: """
+        3 runs of a dot product in f64, replayed under 356 schemes.
+
+          run  terms  match A  left  match B  left  file
+            1     21       81    81        4     4  one.txt
+            2     35      139    46      139     3  two.txt
+            3     38       27     1       17     1  more/three.txt
+
+        A, over 3 runs: 1 scheme matches bit for bit. One that wasn't tried might match too.
+          lanes2-halves-scalar
+
+          Replay of lanes2-halves-scalar on run 1 (the one match)
+          It lost +1.249e-14 against the exact total: +7.772e-15 in 8 rounded additions, +4.714e-15 in products.
+
+           lost most  by adding  to               which gave
+          +7.105e-15  term 11    5 of terms 1-9   81.639999999999986
+          +3.553e-15  term 15    7 of terms 1-13  72.70999999999998
+
+        B, over 3 runs: 1 scheme matches bit for bit. One that wasn't tried might match too.
+          lanes4-halves-scalar+fma
+
+          Replay of lanes4-halves-scalar+fma on run 1 (the one match)
+          It lost -2.613e-15 against the exact total: -2.613e-15 in 18 rounded additions.
+
+           lost most  by adding        to               which gave
+          -6.146e-15  term 11          2 of terms 3-7   84.299999999999997
+          -5.329e-15  5 of terms 3-19  5 of terms 1-17  72.879999999999995
+
+        """,
+    }
+  })
+}
+
+test "a machine's losses are shown on the first run that it has a result for" with scenarios {
+  with_tool(() => {
+    write_terms("long.txt", "6.2 -2.4 7.2 -2.3 7.8 -9.8 -9.9 -8.2 6.6 -9.7 -0.2 0.4")
+    arguments = "--top 1 - none 4 long.txt -14.299999999999999 0xc02c999999999998"
+    expect run_command(arguments, input: "1e17\n3\n-1e17\n1\n") == CommandResult {
+      exit_code: 0,
+      stdout: """
+        2 runs of a sum in f64, replayed under 106 schemes.
+
+          run  terms  match A  left  match B  left  file
+            1      4        -     -        8     8  -
+            2     12       21    21       12     6  long.txt
+
+        Run 1: B has only 1 of 17 significant digits. If printing cut it short, these aren't the machine's bits.
+
+        A, over 1 run: 21 schemes match bit for bit. Any of them could have given it, so none is the certain cause.
+          sequential                                  pairwise-blocked
+          lanes8-serial-scalar                        lanes8-serial-masked
+          lanes8-pairs-scalar                         lanes16-serial-scalar
+          lanes16-serial-masked                       lanes16-serial-narrow
+          lanes16-pairs-scalar                        lanes16-pairs-narrow
+          lanes16-halves-scalar                       threads8-floor-serial/sequential
+          threads8-floor-pairs/sequential             threads12-even-serial/sequential
+          threads12-even-serial/lanes2-halves-scalar  threads12-even-serial/lanes4-halves-scalar
+          threads12-even-serial/lanes4-halves-narrow  threads12-even-serial/lanes8-halves-scalar
+          threads12-even-serial/lanes8-halves-narrow  threads12-floor-serial/sequential
+          threads12-ceil-serial/sequential
+
+          Replay of sequential on run 2 (the first match, only as an example)
+          It lost -6.106e-16 against the exact total: -6.106e-16 in 5 rounded additions.
+
+           lost most  by adding  to         which gave
+          +8.882e-16  term 4     terms 1-3  8.6999999999999993
+
+        B, over 2 runs: 6 schemes match bit for bit. Any of them could have given it, so none is the certain cause.
+          lanes4-halves-scalar  lanes4-halves-masked   lanes4-halves-narrow  lanes8-halves-masked
+          lanes8-halves-narrow  lanes16-halves-masked
+
+          Replay of lanes4-halves-scalar on run 1 (the first match, only as an example)
+          It lost 0 against the exact total: 0 in 0 rounded additions.
+
+        """,
+    }
+  })
+}
+
+test "two machines with the same results still get a verdict each" with scenarios {
+  with_tool(() => {
+    output = run_command("tenths 0.6 0.6 tenths 0.6 0.6").stdout
+    expect output.contains("\nA, over 2 runs: 3 schemes match")
+    expect output.contains("\nB, over 2 runs: 3 schemes match")
   })
 }

@@ -81,7 +81,7 @@ fn section(
   finding = search.find(format, trials, reported)
   opening = "\n{label}: {verdict.write(format, finding, reported)}"
   (example, reason) = example_of(format, finding)
-  replay = explanation(question, example, reason, exact_total)
+  replay = explanation(question.terms, question.top, example, "", reason, exact_total)
   spec whole = opening.bytes + replay.bytes
 
   prove whole[opening.size..] == replay.bytes and presents_example(replay.bytes, matches)
@@ -92,21 +92,25 @@ fn section(
 // example, and never passes a near miss off as a match.
 spec fn presents_example(text: [u8], matches: [Trial]) -> Bool {
   first = matches.first()
-    else return any scheme: Scheme { is_replay_of(text, scheme, "not a match".bytes) }
+    else return any scheme: Scheme { is_replay_of(text, scheme, [], "not a match".bytes) }
 
-  reason = if matches.size == 1 { "the one match" } else { "the first match, only as an example" }
-  is_replay_of(text, first.scheme, reason.bytes + ")\n".bytes)
+  presents_match(text, first.scheme, [], matches.size)
 }
 
-spec fn is_replay_of(text: [u8], scheme: Scheme, reason: [u8]) -> Bool {
-  ("\n  Replay of ".bytes + scheme.spelling() + " (".bytes + reason).is_prefix_of(text)
+pub spec fn presents_match(text: [u8], first: Scheme, place: [u8], match_count: Int) -> Bool {
+  reason = if match_count == 1 { "the one match" } else { "the first match, only as an example" }
+  is_replay_of(text, first, place, reason.bytes + ")\n".bytes)
+}
+
+pub spec fn is_replay_of(text: [u8], scheme: Scheme, place: [u8], reason: [u8]) -> Bool {
+  ("\n  Replay of ".bytes + scheme.spelling() + place + " (".bytes + reason).is_prefix_of(text)
 }
 
 fn explanations_asked_for(question: Question, trials: [Trial], exact_total: big.Integer) -> Text {
   var out = ""
   for trial in trials {
     reason = "as asked, which gives {show.number(question.terms.format, trial.result)}"
-    out.add(explanation(question, trial, reason, exact_total))
+    out.add(explanation(question.terms, question.top, trial, "", reason, exact_total))
   }
 
   out
@@ -147,23 +151,34 @@ pub fn digits_warning(format: Format, label: Str, reported: Reported) -> Text {
 // Returns the replay whose errors are shown for a finding, and the words that say why.
 fn example_of(format: Format, finding: Finding) -> (Trial, Text) {
   match finding {
-    :ambiguous(trials) => (trials[0], "the first match, only as an example")
-    :lone(trial) => (trial, "the one match")
+    :ambiguous(trials) => (trials[0], match_reason(trials.size))
+    :lone(trial) => (trial, match_reason(1))
     :unmatched(nearest) =>
       (nearest, "not a match, but the nearest: {show.number(format, nearest.result)}")
   }
 }
 
-fn explanation(question: Question, trial: Trial, reason: Str, exact_total: big.Integer) -> Text {
-  claim is_replay_of(result.bytes, trial.scheme, reason.bytes + ")\n".bytes)
+pub fn match_reason(match_count: Size) -> Str {
+  if match_count == 1 { "the one match" } else { "the first match, only as an example" }
+}
 
-  Question { terms, top, .. } = question
+// `place` follows the scheme's name, as in " on run 2". It's empty if there's only one run.
+pub fn explanation(
+  terms: Terms,
+  top: Size,
+  trial: Trial,
+  place: Str,
+  reason: Str,
+  exact_total: big.Integer,
+) -> Text {
+  claim is_replay_of(result.bytes, trial.scheme, place.bytes, reason.bytes + ")\n".bytes)
+
   format = terms.format
   record = audit.run(terms, trial.scheme, top)
   if record.result != trial.result { panic("the search and the audit got different results") }
 
-  heading = "\n  Replay of {trial.scheme.name()} ({reason})\n"
-  if record.first_overflow is some(place) { return "{heading}  {overflow(place)}\n" }
+  heading = "\n  Replay of {trial.scheme.name()}{place} ({reason})\n"
+  if record.first_overflow is some(first) { return "{heading}  {overflow(first)}\n" }
 
   lost = record.lost_in_additions.add(record.lost_in_products)
   if grains(format, record.result).add(lost) != exact_total {

@@ -1,8 +1,21 @@
 // Writes what was found in two or more runs.
+import ./audit
 import ./report
+import ./scheme { Scheme }
+import ./search { Trial }
 import ./series { Run, Score, Series, Side }
+import ./verdict
 
-pub fn write(weighed: Series) -> Text { introduction(weighed) }
+// `top` is how many additions to show for each replay.
+pub fn write(weighed: Series, top: Size) -> Text {
+  // Each machine gets its own section.
+  claim result.bytes
+    == introduction(weighed).bytes
+      + section(weighed, :a, top).bytes
+      + section(weighed, :b, top).bytes
+
+  introduction(weighed) + section(weighed, :a, top) + section(weighed, :b, top)
+}
 
 fn introduction(weighed: Series) -> Text {
   terms = weighed.runs[0].terms
@@ -43,4 +56,61 @@ fn digits_warnings(runs: [Run]) -> Text {
   }
 
   if out.is_empty() { "" } else { "\n{out}" }
+}
+
+fn section(weighed: Series, side: Side, top: Size) -> Text {
+  // After the machine's label comes the verdict on just the schemes that match all of its runs.
+  spec count = weighed.runs.count(run => run.reported(side) is not none)
+  spec matches = series.matching(weighed.schemes(), weighed.runs, side)
+  spec start = "\n{side.label}, over {count.with_noun("run")}: ".bytes
+  claim if count == 0 {
+    result == "\n{side.label}: no results.\n"
+  } else if matches.is_empty() {
+    result.bytes == start + no_match().bytes
+  } else {
+    start.is_prefix_of(result.bytes) and shows_matches(result.bytes[start.size..], matches)
+  }
+
+  run_count = weighed.runs.count(run => run.reported(side) is not none)
+  if run_count == 0 { return "\n{side.label}: no results.\n" }
+
+  opening = "\n{side.label}, over {run_count.with_noun("run")}: "
+  schemes = weighed.matches(side)
+  if schemes.is_empty() { return opening + no_match() }
+  opening + match_list(weighed.runs, side, schemes, top)
+}
+
+// Whether the text lists the matches, and goes on with the heading of the first one's replay.
+spec fn shows_matches(text: [u8], matches: [Scheme]) -> Bool {
+  first = matches.first() else return false
+  any end in 0..text.size {
+    verdict.is_list(text[..end], matches) and any run: Int {
+      report.presents_match(
+        text[end..],
+        first,
+        " on run ".bytes + signed_decimal(run),
+        matches.size,
+      )
+    }
+  }
+}
+
+fn match_list(runs: [Run], side: Side, matches: [Scheme], top: Size) -> Text {
+  proved require not matches.is_empty()
+  claim shows_matches(result.bytes, matches)
+
+  for index, run in runs {
+    reported = run.reported(side) else continue
+    trial = Trial { scheme: matches[0], result: reported.value }
+    reason = report.match_reason(matches.size)
+    exact_total = audit.exact_total(run.terms)
+    return verdict.list(matches)
+      + report.explanation(run.terms, top, trial, " on run {index + 1}", reason, exact_total)
+  }
+
+  panic("a machine that has a match has a result")
+}
+
+fn no_match() -> Text {
+  "no scheme matches every run.\nCheck the inputs, and try the machine's own --lanes and --threads.\n"
 }

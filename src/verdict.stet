@@ -1,17 +1,21 @@
 // Says how many schemes match a result, and names them.
 import ./float { Float, Format }
-import ./scheme
+import ./scheme { Scheme }
 import ./search { Finding, Trial }
 
 const page_width = 100
 
-// Whether the text says how many schemes match, without calling any of them the cause, and then has
-// their names and nothing else.
 pub spec fn is_verdict(text: [u8], matches: [Trial]) -> Bool {
   if matches.is_empty() {
     return text == nan_verdict.bytes or text == no_match_verdict.bytes
   }
 
+  is_list(text, matches.map(trial => trial.scheme))
+}
+
+// Whether the text says how many schemes match, without calling any of them the cause, and then has
+// their names and nothing else.
+pub spec fn is_list(text: [u8], matches: [Scheme]) -> Bool {
   opening = if matches.size == 1 {
     "1 scheme matches bit for bit. One that wasn't tried might match too.\n".bytes
   } else {
@@ -23,8 +27,8 @@ pub spec fn is_verdict(text: [u8], matches: [Trial]) -> Bool {
   opening.is_prefix_of(text) and names_just(text[opening.size..], matches)
 }
 
-spec fn names_just(text: [u8], trials: [Trial]) -> Bool {
-  text.word_list() == trials.map(trial => trial.scheme.spelling())
+spec fn names_just(text: [u8], schemes: [Scheme]) -> Bool {
+  text.word_list() == schemes.map(each => each.spelling())
 }
 
 const nan_verdict = "no scheme matches, since a NaN's bits say nothing about the order of a sum.\n"
@@ -38,23 +42,29 @@ pub fn write(format: Format, finding: Finding, reported: Float) -> Text {
   claim is_verdict(result.bytes, search.listed(finding))
 
   match finding {
-    :ambiguous(trials) => {
-      "{trials.size.with_commas()} schemes match bit for bit. Any of them could have given it, "
-        + "so none is the certain cause.\n{name_columns(trials)}"
-    }
-    :lone(trial) => {
-      "1 scheme matches bit for bit. One that wasn't tried might match too.\n"
-        + name_columns([trial])
-    }
+    :ambiguous(trials) => list(trials.map(trial => trial.scheme))
+    :lone(trial) => list([trial.scheme])
     :unmatched(_) => if format.is_nan(reported) { nan_verdict } else { no_match_verdict }
   }
 }
 
-// Lays the names out in rows. They're plain ASCII, so each byte takes one column of the terminal.
-fn name_columns(trials: [Trial]) -> Text {
-  claim names_just(result.bytes, trials)
+pub fn list(matches: [Scheme]) -> Text {
+  proved require not matches.is_empty()
+  claim is_list(result.bytes, matches)
 
-  names = trials.map(trial => trial.scheme.name())
+  if matches.size == 1 {
+    "1 scheme matches bit for bit. One that wasn't tried might match too.\n" + name_columns(matches)
+  } else {
+    "{matches.size.with_commas()} schemes match bit for bit. Any of them could have given it, "
+      + "so none is the certain cause.\n{name_columns(matches)}"
+  }
+}
+
+// Lays the names out in rows. They're plain ASCII, so each byte takes one column of the terminal.
+fn name_columns(schemes: [Scheme]) -> Text {
+  claim names_just(result.bytes, schemes)
+
+  names = schemes.map(each => each.name())
   widest = names.map(name => name.size).max() else return ""
   per_row = max(page_width / (widest + 2), 1)
   var widths = List.filled(per_row, 0)
@@ -64,7 +74,7 @@ fn name_columns(trials: [Trial]) -> Text {
 
   var out = ""
   for index, name in names {
-    invariant names_just(out.bytes, trials[..index])
+    invariant names_just(out.bytes, schemes[..index])
 
     column = index % per_row
     ends_row = column == per_row - 1 or index == names.size - 1
