@@ -445,3 +445,56 @@ test "two machines with the same results still get a verdict each" with scenario
     expect output.contains("\nB, over 2 runs: 3 schemes match")
   })
 }
+
+test "if no scheme matches every run, the five closest are named" with scenarios {
+  with_tool(() => {
+    write_terms("r1", "-7.6 -4.8 8.1 -7.8 -6.1 7.1 -2.5")
+    write_terms("r2", "7.0 5.1 -3.0 -6.7 9.5 -8.6 -2.1 -3.9 -3.5")
+    write_terms("r3", "7.7 9.2 5.1 1.8 1.3 -1.8 2.8 8.7 8.1 5.4")
+    write_terms("r4", "7.4 6.9 7.5 -4.4 -3.6 -9.0 7.0 -9.2")
+    arguments =
+      "--type f32 r1 0xc159999a none r2 0xc0c66667 none r3 0x42413333 none r4 " + "0x40266668 none"
+    expect run_command(arguments) == CommandResult {
+      exit_code: 0,
+      stdout: """
+        4 runs of a sum in f32, replayed under 104 schemes.
+
+          run  terms  match A  left  match B  left  file
+            1      7       12    12        -     -  r1
+            2      9       13     3        -     -  r2
+            3     10       50     3        -     -  r3
+            4      8        4     0        -     -  r4
+
+        A, over 4 runs: no scheme matches every run.
+        Check the inputs, and try the machine's own --lanes and --threads.
+
+          closest, but not a match  agrees in  first miss
+          lanes4-serial-masked      3 of 4     run 1
+          lanes4-halves-masked      3 of 4     run 4
+          lanes8-halves-masked      3 of 4     run 4
+          lanes16-halves-masked     3 of 4     run 4
+          backward                  2 of 4     run 2
+
+        B: no results.
+
+        """,
+    }
+  })
+}
+
+test "the closest are counted over a machine's own runs, and a miss has its run's number"
+    with scenarios {
+  with_tool(() => {
+    arguments = "dot none 0x0p0 dot -8.3266726846886737e-19 none - nan none"
+    expect run_command(arguments, input: "1 2").stdout.contains("""
+
+      A, over 2 runs: no scheme matches every run.
+      Check the inputs, and try the machine's own --lanes and --threads.
+
+        closest, but not a match  agrees in  first miss
+        backward+fma              1 of 2     run 3
+
+      B, over 1 run:
+      """)
+  })
+}

@@ -95,3 +95,13 @@ pub fn Series.matches(self, side: Side) -> List<Scheme> {
     })
     .map(track => track.scheme)
 }
+
+const closest_count = 5
+
+// Returns the schemes that agree in the most runs. The sort is stable, so ties keep their order.
+pub fn Series.closest(self, side: Side) -> List<Score> {
+  @scores(side)
+    .filter(score => score.hits > 0)
+    .sorted_by(score => -score.hits)
+    .first_items(closest_count)
+}

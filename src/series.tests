@@ -53,3 +53,11 @@ test "a score counts the hits that come after a miss" {
   expect weigh(runs).scores(:a).map(score => (score.hits, score.first_miss else -1))
     == [(1, 1), (1, 2), (2, -1)]
 }
+
+test "the closest schemes have the most hits, and at least one, with ties in order" {
+  runs: List<Run> = [run(tenths, 0.6, 0.6), run(one_first, 0.0, 2.0), run(one_last, 2.0, 2.0)]
+  expect weigh(runs).closest(:a).map(score => score.scheme.name())
+    == ["pairwise-topdown", "sequential", "backward"]
+  expect weigh(runs).closest(:b).map(score => score.scheme.name())
+    == ["backward", "pairwise-topdown"]
+}

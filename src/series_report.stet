@@ -66,7 +66,7 @@ fn section(weighed: Series, side: Side, top: Size) -> Text {
   claim if count == 0 {
     result == "\n{side.label}: no results.\n"
   } else if matches.is_empty() {
-    result.bytes == start + no_match().bytes
+    result.bytes == start + no_match(weighed, side, count).bytes
   } else {
     start.is_prefix_of(result.bytes) and shows_matches(result.bytes[start.size..], matches)
   }
@@ -76,7 +76,7 @@ fn section(weighed: Series, side: Side, top: Size) -> Text {
 
   opening = "\n{side.label}, over {run_count.with_noun("run")}: "
   schemes = weighed.matches(side)
-  if schemes.is_empty() { return opening + no_match() }
+  if schemes.is_empty() { return opening + no_match(weighed, side, run_count) }
   opening + match_list(weighed.runs, side, schemes, top)
 }
 
@@ -111,6 +111,21 @@ fn match_list(runs: [Run], side: Side, matches: [Scheme], top: Size) -> Text {
   panic("a machine that has a match has a result")
 }
 
-fn no_match() -> Text {
-  "no scheme matches every run.\nCheck the inputs, and try the machine's own --lanes and --threads.\n"
+fn no_match(weighed: Series, side: Side, run_count: Size) -> Text {
+  "no scheme matches every run.\n"
+    + "Check the inputs, and try the machine's own --lanes and --threads.\n"
+    + closest_table(weighed.closest(side), run_count)
+}
+
+fn closest_table(closest: [Score], run_count: Size) -> Text {
+  if closest.is_empty() { return "" }
+
+  var rows: List<List<Text>> = [["closest, but not a match", "agrees in", "first miss"]]
+  for score in closest {
+    miss = score.first_miss else panic("a scheme with hits and no miss is a match")
+    share = "{score.hits.with_commas()} of {run_count.with_commas()}"
+    rows.push([score.scheme.name(), share, "run {miss + 1}"])
+  }
+
+  "\n" + report.indented_table(rows, [])
 }
