@@ -498,3 +498,49 @@ test "the closest are counted over a machine's own runs, and a miss has its run'
       """)
   })
 }
+
+test "different results for the same inputs have no fixed order" with scenarios {
+  with_tool(() => {
+    write_terms("x", "0.1 0.2 0.3")
+    write_terms("reversed", "0.3 0.2 0.1")
+    write_file("y", "# again\n0x3fb999999999999a\n2e-1\n0x1.3333333333333p-2\n")
+    arguments = "--lanes 2 --threads 3 --top 0 x 0x3fe3333333333334 0x3fe3333333333334 reversed "
+      + "0x3fe3333333333333 0x3fe3333333333333 x 0x3fe3333333333334 0x3fe3333333333334 y "
+      + "0x3fe3333333333334 0x3fe3333333333333"
+    expect run_command(arguments) == CommandResult {
+      exit_code: 0,
+      stdout: """
+        4 runs of a sum in f64, replayed under 21 schemes.
+
+          run  terms  match A  left  match B  left  file
+            1      3       19    19       19    19  x
+            2      3       11    11       11    11  reversed
+            3      3       19    11       19    11  x
+            4      3       19    11        2     0  y
+
+        A, over 4 runs: 11 schemes match bit for bit. Any of them could have given it, so none is the certain cause.
+          sequential                                 pairwise-bottomup
+          pairwise-blocked                           lanes2-halves-scalar
+          threads3-even-serial/sequential            threads3-even-serial/backward
+          threads3-even-serial/pairwise-topdown      threads3-even-serial/pairwise-bottomup
+          threads3-even-serial/pairwise-blocked      threads3-even-serial/lanes2-halves-scalar
+          threads3-even-serial/lanes2-halves-masked
+
+          Replay of sequential on run 1 (the first match, only as an example)
+          It lost -8.327e-17 against the exact total: -8.327e-17 in 2 rounded additions.
+
+        B, over 4 runs: no scheme matches every run.
+        Runs 1 and 4 have the same inputs and different results, so no fixed order explains them.
+        Threads that add their totals as they finish can do that.
+
+          closest, but not a match         agrees in  first miss
+          sequential                       3 of 4     run 4
+          pairwise-bottomup                3 of 4     run 4
+          pairwise-blocked                 3 of 4     run 4
+          lanes2-halves-scalar             3 of 4     run 4
+          threads3-even-serial/sequential  3 of 4     run 4
+
+        """,
+    }
+  })
+}

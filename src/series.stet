@@ -105,3 +105,55 @@ pub fn Series.closest(self, side: Side) -> List<Score> {
     .sorted_by(score => -score.hits)
     .first_items(closest_count)
 }
+
+// Two runs in which one machine gave different results for the same inputs.
+pub data Conflict { earlier: Size, later: Size }
+
+pub spec fn is_conflict(runs: [Run], side: Side, earlier: Int, later: Int) -> Bool {
+  if not (0 <= earlier < later < runs.size) { return false }
+
+  (x, y) = (runs[earlier], runs[later])
+  format = x.terms.format
+  x.reported(side) is some(first)
+    and y.reported(side) is some(second)
+    and first.value.bits != second.value.bits
+    and not (format.is_nan(first.value) and format.is_nan(second.value))
+    and y.terms.format == format
+    and x.terms.addends == y.terms.addends
+    and x.terms.factors == y.terms.factors
+}
+
+pub fn first_conflict(runs: [Run], side: Side) -> Conflict? {
+  // The pair is a real one, so there's no scheme at all that gives both of its results.
+  claim if result is some(pair) { is_conflict(runs, side, pair.earlier, pair.later) }
+  claim if result is some(pair) {
+    every scheme: Scheme {
+      not (agrees(scheme, runs[pair.earlier], side) and agrees(scheme, runs[pair.later], side))
+    }
+  }
+
+  // No conflict is missed, and none comes before the one that's named.
+  claim every later in 0..runs.size {
+    every earlier in 0..later {
+      if is_conflict(runs, side, earlier, later) {
+        result is some(pair)
+          and (pair.later < later or (pair.later == later and pair.earlier <= earlier))
+      }
+    }
+  }
+
+  for later, run in runs {
+    if runs[..later].find_where(other => other.conflicts_with(run, side)) is some(earlier) {
+      return Conflict { earlier, later }
+    }
+  }
+
+  none
+}
+
+// The results are compared first, since the inputs may be long.
+fn Run.conflicts_with(self, other: Run, side: Side) -> Bool {
+  (some(mine), some(theirs)) = (@reported(side), other.reported(side)) else return false
+  are_both_nan = @terms.format.is_nan(mine.value) and @terms.format.is_nan(theirs.value)
+  mine.value != theirs.value and not are_both_nan and @terms == other.terms
+}

@@ -61,3 +61,38 @@ test "the closest schemes have the most hits, and at least one, with ties in ord
   expect weigh(runs).closest(:b).map(score => score.scheme.name())
     == ["backward", "pairwise-topdown"]
 }
+
+fn conflict_in(runs: [Run], side: Side = :a) -> (Int, Int)? {
+  first_conflict(runs, side).map(pair => (pair.earlier, pair.later))
+}
+
+test "the conflict that's named ends first, and then starts first" {
+  expect conflict_in([run("1", 1.0), run("2", 2.0), run("2", 3.0), run("1", 4.0)]) == (1, 2)
+  expect conflict_in([run("1", none, 1.0), run("1", 1.0), run("1", 1.0), run("1", 2.0)]) == (1, 3)
+}
+
+test "a conflict is between one machine's own results" {
+  runs: List<Run> = [run("1", 1.0, none), run("1", none, 2.0), run("1", 1.0, 3.0)]
+  expect conflict_in(runs, :a) is none
+  expect conflict_in(runs, :b) == (1, 2)
+}
+
+test "inputs are the same only if they're the same floats in the same order" {
+  expect conflict_in([run("0.5,3", 1.0), run("0x1p-1,# three,30e-1", 2.0)]) == (0, 1)
+
+  (first, second) =
+    each(("1,2", "2,1"), ("1,0", "1,-0"), ("1", "1,0"), ("2 3", "3 2"), ("2 3", "6 1"))
+  expect conflict_in([run(first, 1.0), run(second, 2.0)]) is none
+}
+
+test "results differ if their bits do, unless both are NaNs" {
+  nan = run("1", F64.nan())
+  negative_nan = Run {
+    ..nan,
+    a: Reported { value: Float { bits: 0xfff8_0000_0000_0001 }, few_digits: none },
+  }
+
+  expect conflict_in([nan, negative_nan]) is none
+  expect conflict_in([nan, negative_nan, run("1", 1.0)]) == (0, 2)
+  expect conflict_in([run("1", 0.0), run("1", -0.0)]) == (0, 1)
+}

@@ -113,8 +113,28 @@ fn match_list(runs: [Run], side: Side, matches: [Scheme], top: Size) -> Text {
 
 fn no_match(weighed: Series, side: Side, run_count: Size) -> Text {
   "no scheme matches every run.\n"
-    + "Check the inputs, and try the machine's own --lanes and --threads.\n"
+    + advice(weighed.runs, side)
     + closest_table(weighed.closest(side), run_count)
+}
+
+fn advice(runs: [Run], side: Side) -> Text {
+  // It blames the order just when there's a conflict, and names the two runs of the first.
+  claim result.bytes
+    == if series.first_conflict(runs, side) is some(pair) {
+      "Runs ".bytes
+        + signed_decimal(pair.earlier + 1)
+        + " and ".bytes
+        + signed_decimal(pair.later + 1)
+        + " have the same inputs and different results, so no fixed order explains them.\n".bytes
+        + "Threads that add their totals as they finish can do that.\n".bytes
+    } else {
+      "Check the inputs, and try the machine's own --lanes and --threads.\n".bytes
+    }
+
+  pair = series.first_conflict(runs, side)
+    else return "Check the inputs, and try the machine's own --lanes and --threads.\n"
+  "Runs {pair.earlier + 1} and {pair.later + 1} have the same inputs and different results, so no "
+    + "fixed order explains them.\nThreads that add their totals as they finish can do that.\n"
 }
 
 fn closest_table(closest: [Score], run_count: Size) -> Text {
