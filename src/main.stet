@@ -10,7 +10,7 @@ import ./float { Format }
 import ./number { Reported }
 import ./report { Question }
 import ./scheme { Count, Scheme }
-import ./search
+import ./search { Trial }
 import ./series { Run, Series }
 import ./series_report
 import ./terms { BadLine, Terms }
@@ -132,6 +132,14 @@ fn choose_schemes(options: Options, shape: Shape) -> List<Scheme> {
   catalog.schemes(shape, catalog.Known { lanes: options.lanes, threads: options.threads })
 }
 
+fn trials_named(names: [Text], trials: [Trial]) -> List<Trial> {
+  names.map(name => {
+    trials.first_where(trial => trial.scheme.name() == name) else fail BadInput {
+      message: "--explain: \"{name}\" isn't one of the schemes that were tried",
+    }
+  })
+}
+
 fn answer_one(options: Options) -> Text {
   // The report is written from a trial of every scheme that was chosen.
   claim before report.write(_, trials, _) {
@@ -144,18 +152,12 @@ fn answer_one(options: Options) -> Text {
   b = read_result(options.format, "B", options.b.text())
   question = Question { terms: read_terms(options.format, options.file), a, b, top: options.top }
   trials = search.try_all(question.terms, choose_schemes(options, Shape.of(question.terms)))
-  asked_for = options.explain.map(name => {
-    trials.first_where(trial => trial.scheme.name() == name) else fail BadInput {
-      message: "--explain: \"{name}\" isn't one of the schemes that were tried",
-    }
-  })
-
-  report.write(question, trials, asked_for)
+  report.write(question, trials, trials_named(options.explain, trials))
 }
 
 fn answer_several(options: Options) -> Text {
   // The report is written from the runs that were read, under every scheme that was chosen.
-  claim before series_report.write(weighed, _) {
+  claim before series_report.write(weighed, _, _) {
     (last read_runs returned runs and weighed.runs == runs)
       and (last catalog.schemes returned chosen and weighed.schemes() == chosen)
   }
@@ -164,7 +166,9 @@ fn answer_several(options: Options) -> Text {
 
   runs = read_runs(options)
   schemes = choose_schemes(options, series.shape_of(runs))
-  series_report.write(Series(runs, schemes), options.top)
+  replayed = Series(runs, schemes)
+  asked_for = trials_named(options.explain, replayed.trials_of_first_run())
+  series_report.write(replayed, options.top, asked_for)
 }
 
 fn answer(options: Options) -> Text {

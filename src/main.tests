@@ -544,3 +544,52 @@ test "different results for the same inputs have no fixed order" with scenarios 
     }
   })
 }
+
+test "an infinity matches, two NaNs don't differ, and --explain comes last" with scenarios {
+  with_tool(() => {
+    write_terms("big", "3e38 3e38 -3e38 -3e38")
+    arguments = "--type f32 --explain lanes2-halves-scalar big inf nan big inf 0xffc00000"
+    expect run_command(arguments) == CommandResult {
+      exit_code: 0,
+      stdout: """
+        2 runs of a sum in f32, replayed under 28 schemes.
+
+          run  terms  match A  left  match B  left  file
+            1      4       10    10        0     0  big
+            2      4       10    10        0     0  big
+
+        A, over 2 runs: 10 schemes match bit for bit. Any of them could have given it, so none is the certain cause.
+          sequential                                 pairwise-blocked
+          lanes4-serial-scalar                       lanes4-serial-masked
+          threads3-even-serial/sequential            threads3-even-serial/lanes4-halves-scalar
+          threads3-even-serial/lanes4-halves-narrow  threads4-even-serial/sequential
+          threads4-even-serial/lanes4-halves-scalar  threads4-even-serial/lanes4-halves-narrow
+
+          Replay of sequential on run 1 (the first match, only as an example)
+          It first overflowed in adding term 2 to term 1, so its errors have no total.
+
+        B, over 2 runs: no scheme matches every run.
+        Check the inputs, and try the machine's own --lanes and --threads.
+
+          Replay of lanes2-halves-scalar on run 1 (as asked, which gives 0)
+          It lost 0 against the exact total: 0 in 0 rounded additions.
+
+        """,
+    }
+  })
+}
+
+test "--explain replays run 1, under any scheme that a longer run brought in" with scenarios {
+  with_tool(() => {
+    write_file("long", "1\n".repeat(20))
+    runs = "tenths none 0.6 long 20 20"
+    expect run_command("{runs} --top 0 --explain lanes32-serial-scalar").stdout.ends_with("""
+
+        Replay of lanes32-serial-scalar on run 1 (as asked, which gives 0.60000000000000009)
+        It lost -8.327e-17 against the exact total: -8.327e-17 in 2 rounded additions.
+
+      """)
+    expect run_command("{runs} --explain lanes64-serial-scalar")
+      == refusal("--explain: \"lanes64-serial-scalar\" isn't one of the schemes that were tried")
+  })
+}

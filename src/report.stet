@@ -38,7 +38,7 @@ pub fn write(question: Question, trials: [Trial], asked_for: [Trial]) -> Text {
   claim result.bytes
     == introduction(question, trials.size, sum).bytes
       + sections
-      + explanations_asked_for(question, asked_for, sum).bytes
+      + explanations_asked_for(question.terms, question.top, asked_for, "", sum).bytes
 
   (a, b) = (question.a.value, question.b.value)
   exact_total = audit.exact_total(question.terms)
@@ -50,7 +50,7 @@ pub fn write(question: Question, trials: [Trial], asked_for: [Trial]) -> Text {
     out.add(section(question, trials, "B", b, exact_total))
   }
 
-  out + explanations_asked_for(question, asked_for, exact_total)
+  out + explanations_asked_for(question.terms, question.top, asked_for, "", exact_total)
 }
 
 fn introduction(question: Question, scheme_count: Size, exact_total: big.Integer) -> Text {
@@ -106,11 +106,17 @@ pub spec fn is_replay_of(text: [u8], scheme: Scheme, place: [u8], reason: [u8]) 
   ("\n  Replay of ".bytes + scheme.spelling() + place + " (".bytes + reason).is_prefix_of(text)
 }
 
-fn explanations_asked_for(question: Question, trials: [Trial], exact_total: big.Integer) -> Text {
+pub fn explanations_asked_for(
+  terms: Terms,
+  top: Size,
+  trials: [Trial],
+  place: Str,
+  exact_total: big.Integer,
+) -> Text {
   var out = ""
   for trial in trials {
-    reason = "as asked, which gives {show.number(question.terms.format, trial.result)}"
-    out.add(explanation(question.terms, question.top, trial, "", reason, exact_total))
+    reason = "as asked, which gives {show.number(terms.format, trial.result)}"
+    out.add(explanation(terms, top, trial, place, reason, exact_total))
   }
 
   out

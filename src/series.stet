@@ -5,7 +5,7 @@ import ./float { Float }
 import ./ideal
 import ./number { Reported }
 import ./scheme { Scheme }
-import ./search
+import ./search { Trial }
 import ./terms { Terms }
 
 // One of the two machines.
@@ -50,6 +50,10 @@ pub fn Series.new(take runs: List<Run>, schemes: [Scheme]) -> Series {
 }
 
 pub spec fn Series.schemes(self) -> [Scheme] { @tracks.map(track => track.scheme) }
+
+pub fn Series.trials_of_first_run(self) -> List<Trial> {
+  @tracks.map(track => Trial { scheme: track.scheme, result: track.results[0] })
+}
 
 // Whether the scheme gives every bit of the machine's result in this run, which isn't a NaN.
 pub spec fn agrees(scheme: Scheme, run: Run, side: Side) -> Bool {

@@ -6,15 +6,20 @@ import ./search { Trial }
 import ./series { Run, Score, Series, Side }
 import ./verdict
 
-// `top` is how many additions to show for each replay.
-pub fn write(weighed: Series, top: Size) -> Text {
+// `top` is how many additions to show for each replay. `asked_for` has the trials of run 1 that the
+// user wants explained.
+pub fn write(weighed: Series, top: Size, asked_for: [Trial]) -> Text {
   // Each machine gets its own section.
   claim result.bytes
     == introduction(weighed).bytes
       + section(weighed, :a, top).bytes
       + section(weighed, :b, top).bytes
+      + explanations_asked_for(weighed, top, asked_for).bytes
 
-  introduction(weighed) + section(weighed, :a, top) + section(weighed, :b, top)
+  introduction(weighed)
+    + section(weighed, :a, top)
+    + section(weighed, :b, top)
+    + explanations_asked_for(weighed, top, asked_for)
 }
 
 fn introduction(weighed: Series) -> Text {
@@ -148,4 +153,9 @@ fn closest_table(closest: [Score], run_count: Size) -> Text {
   }
 
   "\n" + report.indented_table(rows, [])
+}
+
+fn explanations_asked_for(weighed: Series, top: Size, trials: [Trial]) -> Text {
+  terms = weighed.runs[0].terms
+  report.explanations_asked_for(terms, top, trials, " on run 1", audit.exact_total(terms))
 }
