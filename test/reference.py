@@ -1,6 +1,6 @@
 #!/usr/bin/env python3
 """Compares the built program with README.md's description of each scheme, worked in Python's own
-floats and fractions, and then runs it on a million terms."""
+floats and fractions, for one run and for several. Then it runs it on large inputs."""
 import os
 import random
 import re
@@ -11,13 +11,13 @@ from fractions import Fraction
 from functools import reduce
 
 
-def whysum(*arguments):
-    command = [os.environ["PROGRAM"], "in", *arguments]
+def whysum(*arguments, file="in"):
+    command = [os.environ["PROGRAM"], file, *arguments]
     return subprocess.run(command, check=True, stdout=subprocess.PIPE, text=True).stdout
 
 
-def write_input(rows):
-    with open("in", "w") as file:
+def write_input(rows, name="in"):
+    with open(name, "w") as file:
         file.writelines(" ".join(map(repr, row)) + "\n" for row in rows)
 
 
@@ -38,6 +38,11 @@ def to_f32(exact):
 # A term or a running total, with the numbers of the terms that are in it.
 Sum = namedtuple("Sum", "value numbers")
 ZERO = Sum(Fraction(0), ())
+
+
+def terms_of(rows):
+    exact = [reduce(lambda a, b: a * b, map(Fraction, row)) for row in rows]
+    return [Sum(value, (number,)) for number, value in enumerate(exact, 1)]
 
 
 def place(total):
@@ -158,8 +163,7 @@ def compare(type_name, rounded, count, columns, options):
 
     draw = lambda: rounded(Fraction(random.gauss(0, 1) * 2 ** random.randint(-8, 8)))
     rows = [[draw() for _ in range(columns)] for _ in range(count)]
-    exact = [reduce(lambda a, b: a * b, map(Fraction, row)) for row in rows]
-    terms = [Sum(value, (number,)) for number, value in enumerate(exact, 1)]
+    terms = terms_of(rows)
     write_input(rows)
     models = {name: Model(name, rounded) for name in names}
     results = {name: float(model.run(terms).value) for name, model in models.items()}
@@ -171,25 +175,134 @@ def compare(type_name, rounded, count, columns, options):
         matching = [name for name in names if results[name] == value]
         assert listed(report, "A and B") == matching, report
 
-        lost = sum(exact) - Fraction(value)
+        lost = sum(term.value for term in terms) - Fraction(value)
         digits = 9 if type_name == "f32" else 17
         compare_losses(report, models[matching[0]], lost, columns == 2, digits)
 
 
-def compare_a_million_terms():
-    rows = [(random.gauss(0, 1), random.gauss(0, 1)) for _ in range(1_000_000)]
-    write_input(rows)
+# `results` has a float or None for each machine, and `replays` has each scheme's float.
+Run = namedtuple("Run", "file rows results replays")
+
+
+def weigh(runs):
+    """Runs the program on several runs."""
+    words = []
+    for run in runs:
+        words += [run.file, *("none" if x is None else x.hex() for x in run.results.values())]
+    return whysum(*words[1:], file=words[0])
+
+
+def names_tried(sizes, columns):
+    """Lists the schemes for runs of these sizes, since every scheme adds zeros up to zero."""
+    for size in sizes:
+        write_input([[0.0] * columns] * size, f"zeros{size}")
+    runs = [Run(f"zeros{size}", None, {"A": 0.0, "B": None}, {}) for size in sizes]
+    return listed(weigh(runs), r"A, over \d+ runs")
+
+
+def check_machine(report, runs, names, label):
+    """Checks a machine's columns and its verdict, and returns which kind of verdict that is."""
+    own = {number: run for number, run in enumerate(runs, 1) if run.results[label] is not None}
+    misses = {
+        name: [n for n, run in own.items() if run.replays[name].hex() != run.results[label].hex()]
+        for name in names
+    }
+    for number, line in enumerate(report.split("\n\n")[1].splitlines()[1:], 1):
+        matched = sum(number not in missed for missed in misses.values())
+        left = sum(all(n > number for n in missed) for missed in misses.values())
+        cells = line.split()[2:4] if label == "A" else line.split()[4:6]
+        assert cells == ([str(matched), str(left)] if number in own else ["-", "-"]), report
+
+    section = re.search(rf"^{label}[,:] .*?(?=\nB[,:] |\Z)", report, re.M | re.S)[0]
+    if not own:
+        assert section == f"{label}: no results.\n", report
+        return "no results"
+
+    heading = f"{label}, over {len(own)} run{'s' * (len(own) > 1)}"
+    matching = [name for name in names if not misses[name]]
+    assert listed(section, heading) == matching, report
+    if matching:
+        assert f"Replay of {matching[0]} on run {min(own)} (" in section, report
+        return "match"
+
+    conflicts = [
+        f"Runs {i} and {j} have the same inputs and different results, "
+        "so no fixed order explains them."
+        for j in own
+        for i in own
+        if i < j and own[i].rows == own[j].rows and own[i].results[label] != own[j].results[label]
+    ]
+    advice = conflicts + ["Check the inputs, and try the machine's own --lanes and --threads."]
+    assert section.startswith(f"{heading}: no scheme matches every run.\n{advice[0]}\n"), report
+    assert "Replay" not in section, report
+
+    ranked = sorted(names, key=lambda name: len(misses[name]))
+    closest = [
+        f"{name} {len(own) - len(misses[name])} of {len(own)} run {misses[name][0]}".split()
+        for name in ranked[:5]
+        if len(misses[name]) < len(own)
+    ]
+    table = section.partition("first miss\n")[2]
+    assert [line.split() for line in table.splitlines()] == closest, report
+    return "conflict" if conflicts else "no match"
+
+
+def compare_several(columns):
+    """Weighs runs that often share inputs, of machines that now and then change their scheme."""
+    draw_row = lambda: [random.randint(1, 99) / 10 for _ in range(columns)]
+    inputs = [[draw_row() for _ in range(random.randint(1, 14))] for _ in range(3)]
+    chosen = random.choices(inputs, k=random.randint(2, 6))
+    names = names_tried([len(rows) for rows in chosen], columns)
+    usual = {label: random.choice(names) for label in "AB"}
+    has_no_b = random.random() < 0.2
+    runs = []
+    for index, rows in enumerate(chosen):
+        write_input(rows, f"run{index}")
+        replays = {name: float(Model(name, float).run(terms_of(rows)).value) for name in names}
+        results = {label: replays[usual[label]] for label in "AB"}
+        if random.random() < 0.4:
+            results[random.choice("AB")] = random.choice([1e9, *set(replays.values())])
+        if has_no_b:
+            results["B"] = None
+        elif random.random() < 0.4:
+            results[random.choice("AB")] = None
+        runs.append(Run(f"run{index}", rows, results, replays))
+
+    # The same names are expected in either order.
+    kinds = set()
+    for ordered in runs, random.sample(runs, len(runs)):
+        report = weigh(ordered)
+        kinds |= {check_machine(report, ordered, names, label) for label in "AB"}
+    return kinds
+
+
+def large_run(file, count):
+    """Writes a dot product that A adds sequentially, and B in four lanes."""
+    rows = [(random.gauss(0, 1), random.gauss(0, 1)) for _ in range(count)]
+    write_input(rows, file)
     forward, lanes = 0.0, [0.0] * 4
     for index, (a, b) in enumerate(rows):
         forward += a * b
         lanes[index % 4] += a * b
-    report = whysum(f"{forward:.17g}", f"{(lanes[0] + lanes[2]) + (lanes[1] + lanes[3]):.17g}")
+    return Run(file, None, {"A": forward, "B": (lanes[0] + lanes[2]) + (lanes[1] + lanes[3])}, {})
+
+
+def compare_large_inputs():
+    million = large_run("in", 1_000_000)
+    report = whysum(*(f"{x:.17g}" for x in million.results.values()))
     assert "sequential" in listed(report, "A"), report
     assert "lanes4-halves-scalar" in listed(report, "B"), report
+
+    for runs in [million] * 10, [large_run(f"run{i}", 5000) for i in range(100)]:
+        report = weigh(runs)
+        assert "sequential" in listed(report, f"A, over {len(runs)} runs"), report
+        assert "lanes4-halves-scalar" in listed(report, f"B, over {len(runs)} runs"), report
 
 
 random.seed(1)
 compare("f64", float, 151, 2, [])
 compare("f32", to_f32, 103, 2, ["--lanes", "5", "--lanes", "8", "--threads", "6"])
 compare("f64", float, 301, 1, ["--threads", "7"])
-compare_a_million_terms()
+verdicts = set().union(*(compare_several(1 + case % 2) for case in range(60)))
+assert verdicts == {"no results", "match", "no match", "conflict"}, verdicts
+compare_large_inputs()
