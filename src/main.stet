@@ -57,21 +57,20 @@ fn read_result(format: Format, label: Str, word: Str) -> Reported {
 
 // Every operand is parsed as text, since cli has no type for a list that mixes files with results
 // such as -inf. Only an argument can become a path, so this finds the one that has the file's name.
-fn path_named(file: Str) -> Path? {
+fn path_named(file: Str, arguments: [system.Setting]) -> Path? {
   if file == "-" { return none }
   if file.is_empty() {
     fail BadInput { message: "FILE: the path is empty (see --help)" }
   }
 
-  for argument in Env.args() {
+  for argument in arguments {
     if argument == file { return "{argument}" }
   }
 
   panic("every operand is an argument")
 }
 
-fn read_terms(format: Format, file: Str) -> Terms {
-  path = path_named(file)
+fn read_terms(format: Format, path: Path?) -> Terms {
   var inputs = Terms(format), line_number = 0
   io.reader_or_stdin(path).each_line(line => {
     line_number += 1
@@ -87,7 +86,7 @@ fn read_terms(format: Format, file: Str) -> Terms {
   inputs
 }
 
-fn read_run(format: Format, words: [Text], earlier: [Run]) -> Run {
+fn read_run(format: Format, words: [Text], arguments: [system.Setting], earlier: [Run]) -> Run {
   [file, a_word, b_word] = words else fail BadInput { message: "needs all of FILE A B" }
   a = if a_word == "none" { none } else { read_result(format, "A", a_word) }
   b = if b_word == "none" { none } else { read_result(format, "B", b_word) }
@@ -96,7 +95,7 @@ fn read_run(format: Format, words: [Text], earlier: [Run]) -> Run {
     fail BadInput { message: "standard input can only be named once" }
   }
 
-  inputs = read_terms(format, file)
+  inputs = read_terms(format, path_named(file, arguments))
   if earlier.first() is some(first) and first.terms.is_dot_product() != inputs.is_dot_product() {
     fail BadInput { message: "it's a {inputs.kind()}, but the first run is a {first.terms.kind()}" }
   }
@@ -107,9 +106,10 @@ fn read_run(format: Format, words: [Text], earlier: [Run]) -> Run {
 fn read_runs(options: Options) -> List<Run> {
   first: List<Text> = [options.file, options.a.text(), options.b.text()]
   operands = first + options.more.map(word => word.text())
+  arguments = Env.args()
   var runs = List<Run>()
   for words in operands.chunks(3) {
-    run = read_run(options.format, words, runs) catch e {
+    run = read_run(options.format, words, arguments, runs) catch e {
       fail BadInput { message: "run {runs.size + 1}: {e.message}" }
     }
 
@@ -150,7 +150,8 @@ fn answer_one(options: Options) -> Text {
 
   a = read_result(options.format, "A", options.a.text())
   b = read_result(options.format, "B", options.b.text())
-  question = Question { terms: read_terms(options.format, options.file), a, b, top: options.top }
+  path = path_named(options.file, Env.args())
+  question = Question { terms: read_terms(options.format, path), a, b, top: options.top }
   trials = search.try_all(question.terms, choose_schemes(options, Shape.of(question.terms)))
   report.write(question, trials, trials_named(options.explain, trials))
 }
