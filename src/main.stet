@@ -163,6 +163,10 @@ fn answer_several(options: Options) -> Text {
       and (last catalog.schemes returned chosen and weighed.schemes() == chosen)
   }
 
+  claim before catalog.schemes(shape, _) {
+    last read_runs returned runs and shape == series.shape_of(runs)
+  }
+
   claim if succeeds { last series_report.write returned text and result == text }
 
   runs = read_runs(options)

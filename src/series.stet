@@ -24,9 +24,10 @@ pub fn Run.reported(self, side: Side) -> Reported? {
   }
 }
 
-// The runs all have one format, and are all sums or all dot products.
+// The runs all have one format, and are all sums or all dot products. Their lengths are sorted, so
+// that the runs' order can't change which schemes are chosen.
 pub fn shape_of(runs: [Run]) -> Shape {
-  Shape { ..Shape.of(runs[0].terms), term_counts: runs.map(run => run.terms.count()) }
+  Shape { ..Shape.of(runs[0].terms), term_counts: runs.map(run => run.terms.count()).sorted() }
 }
 
 // What one scheme gives in each run.
@@ -70,6 +71,33 @@ pub spec fn matching(schemes: [Scheme], runs: [Run], side: Side) -> [Scheme] {
   })
 }
 
+// The schemes are chosen from the shape and the options alone, so these two cover that choice too.
+pub proof fn order_of_runs_is_ignored(
+  schemes: [Scheme],
+  runs: [Run],
+  reordered: [Run],
+  side: Side,
+) {
+  require not runs.is_empty() and is_permutation(runs, reordered)
+  require every run in runs {
+    run.terms.format == runs[0].terms.format
+      and run.terms.is_dot_product() == runs[0].terms.is_dot_product()
+  }
+
+  claim shape_of(runs) == shape_of(reordered)
+  claim matching(schemes, runs, side) == matching(schemes, reordered, side)
+}
+
+pub proof fn other_machine_is_ignored(schemes: [Scheme], runs: [Run], changed: [Run], side: Side) {
+  require not runs.is_empty() and runs.size == changed.size
+  require every index, run in runs {
+    run.terms == changed[index].terms and run.reported(side) == changed[index].reported(side)
+  }
+
+  claim shape_of(runs) == shape_of(changed)
+  claim matching(schemes, runs, side) == matching(schemes, changed, side)
+}
+
 pub type Outcome = not_run | hit | miss
 
 fn Run.outcome(self, side: Side, replayed: Float) -> Outcome {
@@ -81,6 +109,13 @@ fn Run.outcome(self, side: Side, replayed: Float) -> Outcome {
 pub data Score { scheme: Scheme, outcomes: List<Outcome>, hits: Size, first_miss: Int? }
 
 fn Series.score(self, track: Track, side: Side) -> Score {
+  proved require @tracks.has(track)
+  claim result.scheme == track.scheme
+  claim result.hits == @runs.count(run => agrees(track.scheme, run, side))
+  claim result.first_miss == @runs.find_where(
+    run => run.reported(side) is not none and not agrees(track.scheme, run, side)
+  )
+
   outcomes = List.filled_by(@runs.size, index => @runs[index].outcome(side, track.results[index]))
   hits = outcomes.count(outcome => outcome == :hit)
   first_miss = outcomes.find(:miss)
@@ -92,12 +127,15 @@ pub fn Series.scores(self, side: Side) -> List<Score> { @tracks.map(track => @sc
 pub fn Series.matches(self, side: Side) -> List<Scheme> {
   claim result == matching(@schemes(), @runs, side)
 
-  @tracks
-    .filter(track => {
-      score = @score(track, side)
-      score.hits > 0 and score.first_miss is none
-    })
-    .map(track => track.scheme)
+  var schemes = List<Scheme>()
+  for index, track in @tracks {
+    invariant schemes == matching(@schemes()[..index], @runs, side)
+
+    score = @score(track, side)
+    if score.hits > 0 and score.first_miss is none { schemes.push(track.scheme) }
+  }
+
+  schemes
 }
 
 const closest_count = 5

@@ -117,6 +117,11 @@ fn match_list(runs: [Run], side: Side, matches: [Scheme], top: Size) -> Text {
 }
 
 fn no_match(weighed: Series, side: Side, run_count: Size) -> Text {
+  claim result.bytes
+    == "no scheme matches every run.\n".bytes
+      + advice(weighed.runs, side).bytes
+      + closest_table(weighed.closest(side), run_count).bytes
+
   "no scheme matches every run.\n"
     + advice(weighed.runs, side)
     + closest_table(weighed.closest(side), run_count)
