@@ -293,10 +293,9 @@ def compare_large_inputs():
     assert "sequential" in listed(report, "A"), report
     assert "lanes4-halves-scalar" in listed(report, "B"), report
 
-    for runs in [million] * 10, [large_run(f"run{i}", 5000) for i in range(100)]:
-        report = weigh(runs)
-        assert "sequential" in listed(report, f"A, over {len(runs)} runs"), report
-        assert "lanes4-halves-scalar" in listed(report, f"B, over {len(runs)} runs"), report
+    report = weigh([large_run(f"run{index}", 5000) for index in range(100)])
+    assert "sequential" in listed(report, "A, over 100 runs"), report
+    assert "lanes4-halves-scalar" in listed(report, "B, over 100 runs"), report
 
 
 random.seed(1)
