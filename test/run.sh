@@ -33,3 +33,14 @@ expect_text err 'no such file or folder'
 
 expect_exit 0 "$PROGRAM" --help
 expect_text out usage
+
+# README.md's example of matches by luck, with an x87 total, and threads' totals in two orders.
+for n in 100 500 1000 3000; do
+  seq $n | awk '{ printf "%.17g\n", ($1 % 7 - 3) / $1 }' > n$n
+done
+expect_exit 0 "$PROGRAM" n1000 -1.9409740360823431 -1.9409740360823422 \
+  n3000 -1.9453055854996395 -1.9453055854996384 n500 -1.9489719820954186 none \
+  n100 -1.9647681956063574 none n1000 none -1.9409740360823424
+expect_text out '    2  3,000       29    12        5     5  n3000'
+expect_text out 'A, over 4 runs: no scheme matches every run.'
+expect_text out 'Runs 1 and 5 have the same inputs and different results'
