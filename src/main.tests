@@ -593,3 +593,12 @@ test "--explain replays run 1, under any scheme that a longer run brought in" wi
       == refusal("--explain: \"lanes64-serial-scalar\" isn't one of the schemes that were tried")
   })
 }
+
+test "--top can show more than five additions for several runs too" with scenarios {
+  with_tool(() => {
+    // Each of the ones is lost.
+    write_file("ones", "1e17\n" + "1\n".repeat(9))
+    output = run_command("--top 7 ones 1e17 none ones 1e17 none --explain sequential").stdout
+    expect output.lines().count(line => line.trim().starts_with("+1  term ")) == 2 * 7
+  })
+}
