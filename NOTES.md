@@ -56,3 +56,4 @@
   term's factors makes them different. Results differ if their bits do, but two NaNs never differ. The
   pair that's named is the earliest run that differs so from an earlier one, and the first such one.
 - Counts have commas, but a run's number has none, like a term's.
+- A FILE that starts with a dash needs `--` before it only in run 1, and not if it starts like a number.
