@@ -103,10 +103,9 @@ fn read_run(format: Format, words: [Text], arguments: [system.Setting], earlier:
   Run { file, terms: inputs, a, b }
 }
 
-fn read_runs(options: Options) -> List<Run> {
+fn read_runs(options: Options, arguments: [system.Setting]) -> List<Run> {
   first: List<Text> = [options.file, options.a.text(), options.b.text()]
   operands = first + options.more.map(word => word.text())
-  arguments = Env.args()
   var runs = List<Run>()
   for words in operands.chunks(3) {
     run = read_run(options.format, words, arguments, runs) catch e {
@@ -140,7 +139,7 @@ fn trials_named(names: [Text], trials: [Trial]) -> List<Trial> {
   })
 }
 
-fn answer_one(options: Options) -> Text {
+fn answer_one(options: Options, arguments: [system.Setting]) -> Text {
   // The report is written from a trial of every scheme that was chosen.
   claim before report.write(_, trials, _) {
     last catalog.schemes returned chosen and trials.map(trial => trial.scheme) == chosen
@@ -150,13 +149,13 @@ fn answer_one(options: Options) -> Text {
 
   a = read_result(options.format, "A", options.a.text())
   b = read_result(options.format, "B", options.b.text())
-  path = path_named(options.file, Env.args())
+  path = path_named(options.file, arguments)
   question = Question { terms: read_terms(options.format, path), a, b, top: options.top }
   trials = search.try_all(question.terms, choose_schemes(options, Shape.of(question.terms)))
   report.write(question, trials, trials_named(options.explain, trials))
 }
 
-fn answer_several(options: Options) -> Text {
+fn answer_several(options: Options, arguments: [system.Setting]) -> Text {
   // The report is written from the runs that were read, under every scheme that was chosen.
   claim before series_report.write(weighed, _, _) {
     (last read_runs returned runs and weighed.runs == runs)
@@ -169,20 +168,24 @@ fn answer_several(options: Options) -> Text {
 
   claim if succeeds { last series_report.write returned text and result == text }
 
-  runs = read_runs(options)
+  runs = read_runs(options, arguments)
   schemes = choose_schemes(options, series.shape_of(runs))
   replayed = Series(runs, schemes)
   asked_for = trials_named(options.explain, replayed.trials_of_first_run())
   series_report.write(replayed, options.top, asked_for)
 }
 
-fn answer(options: Options) -> Text {
+fn answer(options: Options, arguments: [system.Setting]) -> Text {
   claim if succeeds and options.more.is_empty() { last answer_one returned text and result == text }
   claim if succeeds and not options.more.is_empty() {
     last answer_several returned text and result == text
   }
 
-  if options.more.is_empty() { answer_one(options) } else { answer_several(options) }
+  if options.more.is_empty() {
+    answer_one(options, arguments)
+  } else {
+    answer_several(options, arguments)
+  }
 }
 
 fn main() -> u8 {
@@ -195,7 +198,7 @@ fn main() -> u8 {
   arguments = Env.args()
   words = arguments.map(argument => argument[..])
   options = cli.parse<Options>("whysum", words) catch e { return cli.report(e) }
-  text = answer(options) catch e {
+  text = answer(options, arguments) catch e {
     return io.report(2, "whysum: {system.unquoted_line(e.message)}")
   }
 
