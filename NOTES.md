@@ -1,9 +1,10 @@
 # Notes
 
 ## Open questions
-- Should a run that only B has a result for help to choose the schemes that A is tried under? There's one
-  set for all runs, so for now it does. Changing B's results never changes A's list, but adding such a
-  run can lengthen it, if that run is the longest or brings in a split.
+- With several runs, should `--explain`'s "It matches" line speak for run 1 alone? Going by the value in
+  its heading would say "It matches A." of a scheme that another run rules out, and "neither" of one in A's
+  list if A's run 1 is `none`. It would also match `nan` with `nan`. Each of those breaks rule 1, so for now
+  the line follows the lists.
 
 ## Rules that must always hold
 1. A scheme is listed as matching a machine just when it was tried and gives every bit of each of that
@@ -18,6 +19,9 @@
    the table is the one that went into the total.
 7. I'm told that no fixed order explains two runs only when they really have the same inputs and
    different results.
+8. Each replay that `--explain` adds, and no other, has exactly one of the four "It matches" lines, directly
+   under its heading. It names a machine just when the scheme is in that machine's list, by rule 1.
+9. Only an argument in a FILE's place is ever opened, and never a result or an option's value.
 
 ## Other rules
 - A decimal input becomes the nearest float, and the exact total is that of those floats.
@@ -48,6 +52,7 @@
 - With several runs, a result may be `none`, but not both of a run's. Every run is a sum, or every run a
   dot product. `-` may be named once, and any other file is read each time that it's named. The first
   bad run is named, and an incomplete triple counts as one.
+- A run that only one machine has a result for still helps to choose the schemes for both.
 - With several runs, A and B always get separate verdicts, each over the runs that it has results for.
   Errors are shown for the first match, on that machine's first run, and `--explain` replays run 1.
 - If no scheme matches all of a machine's runs, no errors are shown. The five schemes that agree in the
