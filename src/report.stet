@@ -11,7 +11,7 @@ import ./search { Finding, Trial }
 import ./show
 import ./terms { Terms }
 import ./total
-import ./verdict { is_verdict }
+import ./verdict { Listed, is_verdict }
 
 // Errors are shown to this many digits, and the exact total to this many more than a float has.
 const error_digits = 4
@@ -38,7 +38,14 @@ pub fn write(question: Question, trials: [Trial], asked_for: [Trial]) -> Text {
   claim result.bytes
     == introduction(question, trials.size, sum).bytes
       + sections
-      + explanations_asked_for(question.terms, question.top, asked_for, "", sum).bytes
+      + explanations_asked_for(
+        question.terms,
+        question.top,
+        asked_for,
+        listed_for(question, trials),
+        "",
+        sum,
+      ).bytes
 
   (a, b) = (question.a.value, question.b.value)
   exact_total = audit.exact_total(question.terms)
@@ -50,7 +57,16 @@ pub fn write(question: Question, trials: [Trial], asked_for: [Trial]) -> Text {
     out.add(section(question, trials, "B", b, exact_total))
   }
 
-  out + explanations_asked_for(question.terms, question.top, asked_for, "", exact_total)
+  listed = listed_for(question, trials)
+  out + explanations_asked_for(question.terms, question.top, asked_for, listed, "", exact_total)
+}
+
+fn listed_for(question: Question, trials: [Trial]) -> Listed {
+  Question { terms, a, b, .. } = question
+  Listed {
+    a: search.find_matches(terms.format, trials, a.value).map(trial => trial.scheme),
+    b: search.find_matches(terms.format, trials, b.value).map(trial => trial.scheme),
+  }
 }
 
 fn introduction(question: Question, scheme_count: Size, exact_total: big.Integer) -> Text {
@@ -110,13 +126,16 @@ pub fn explanations_asked_for(
   terms: Terms,
   top: Size,
   trials: [Trial],
+  listed: Listed,
   place: Str,
   exact_total: big.Integer,
 ) -> Text {
   var out = ""
   for trial in trials {
     reason = "as asked, which gives {show.number(terms.format, trial.result)}"
-    out.add(explanation(terms, top, trial, place, reason, exact_total))
+    out.add(heading(trial.scheme, place, reason))
+    out.add(listed.match_line(trial.scheme))
+    out.add(errors(terms, top, trial, exact_total))
   }
 
   out
@@ -168,7 +187,6 @@ pub fn match_reason(match_count: Size) -> Str {
   if match_count == 1 { "the one match" } else { "the first match, only as an example" }
 }
 
-// `place` follows the scheme's name, as in " on run 2". It's empty if there's only one run.
 pub fn explanation(
   terms: Terms,
   top: Size,
@@ -179,19 +197,26 @@ pub fn explanation(
 ) -> Text {
   claim is_replay_of(result.bytes, trial.scheme, place.bytes, reason.bytes + ")\n".bytes)
 
+  heading(trial.scheme, place, reason) + errors(terms, top, trial, exact_total)
+}
+
+// `place` follows the scheme's name, as in " on run 2". It's empty if there's only one run.
+fn heading(scheme: Scheme, place: Str, reason: Str) -> Text {
+  "\n  Replay of {scheme.name()}{place} ({reason})\n"
+}
+
+fn errors(terms: Terms, top: Size, trial: Trial, exact_total: big.Integer) -> Text {
   format = terms.format
   record = audit.run(terms, trial.scheme, top)
   if record.result != trial.result { panic("the search and the audit got different results") }
-
-  heading = "\n  Replay of {trial.scheme.name()}{place} ({reason})\n"
-  if record.first_overflow is some(first) { return "{heading}  {overflow(first)}\n" }
+  if record.first_overflow is some(first) { return "  {overflow(first)}\n" }
 
   lost = record.lost_in_additions.add(record.lost_in_products)
   if grains(format, record.result).add(lost) != exact_total {
     panic("a replay's result and errors don't add up to the exact total")
   }
 
-  var out = "{heading}  It lost {signed(lost)} against the exact total: "
+  var out = "  It lost {signed(lost)} against the exact total: "
   out.add("{signed(record.lost_in_additions)} in ")
   out.add(record.rounded_additions.with_noun("rounded addition", "rounded additions"))
   if terms.is_dot_product() and not trial.scheme.is_fused {

@@ -77,6 +77,12 @@ pub spec fn matching(format: Format, trials: [Trial], reported: Float) -> [Trial
   }
 }
 
+pub fn find_matches(format: Format, trials: [Trial], reported: Float) -> List<Trial> {
+  claim result == matching(format, trials, reported)
+
+  if format.is_nan(reported) { [] } else { trials.filter(trial => trial.result == reported) }
+}
+
 // Whether the trial's result is finite and as near in value as any other that is.
 spec fn is_nearest(format: Format, trial: Trial, trials: [Trial], reported: Float) -> Bool {
   every other in trials {
@@ -103,12 +109,7 @@ pub fn find(format: Format, trials: [Trial], reported: Float) -> Finding {
     trials.has(trial) and is_nearest(format, trial, trials, reported)
   }
 
-  matches = if format.is_nan(reported) {
-    []
-  } else {
-    trials.filter(trial => trial.result == reported)
-  }
-
+  matches = find_matches(format, trials, reported)
   if matches.size > 1 { return :ambiguous(matches) }
   if matches.size == 1 { return :lone(matches[0]) }
 

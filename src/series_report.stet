@@ -4,7 +4,7 @@ import ./report
 import ./scheme { Scheme }
 import ./search { Trial }
 import ./series { Run, Score, Series, Side }
-import ./verdict
+import ./verdict { Listed }
 
 // `top` is how many additions to show for each replay. `asked_for` has the trials of run 1 that the
 // user wants explained.
@@ -160,7 +160,9 @@ fn closest_table(closest: [Score], run_count: Size) -> Text {
   "\n" + report.indented_table(rows, [])
 }
 
+// Run 1 is the one that's replayed, but a scheme has to match all of a machine's runs.
 fn explanations_asked_for(weighed: Series, top: Size, trials: [Trial]) -> Text {
   terms = weighed.runs[0].terms
-  report.explanations_asked_for(terms, top, trials, " on run 1", audit.exact_total(terms))
+  listed = Listed { a: weighed.matches(:a), b: weighed.matches(:b) }
+  report.explanations_asked_for(terms, top, trials, listed, " on run 1", audit.exact_total(terms))
 }

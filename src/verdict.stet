@@ -60,6 +60,18 @@ pub fn list(matches: [Scheme]) -> Text {
   }
 }
 
+// The schemes that are listed as matching each machine.
+pub data Listed { a: List<Scheme>, b: List<Scheme> }
+
+pub fn Listed.match_line(self, asked: Scheme) -> Text {
+  match (@a.has(asked), @b.has(asked)) {
+    (true, true) => "  It matches A and B.\n"
+    (true, false) => "  It matches A.\n"
+    (false, true) => "  It matches B.\n"
+    (false, false) => "  It matches neither A nor B.\n"
+  }
+}
+
 // Lays the names out in rows. They're plain ASCII, so each byte takes one column of the terminal.
 fn name_columns(schemes: [Scheme]) -> Text {
   claim names_just(result.bytes, schemes)
