@@ -62,6 +62,10 @@ pub fn write(question: Question, trials: [Trial], asked_for: [Trial]) -> Text {
 }
 
 fn listed_for(question: Question, trials: [Trial]) -> Listed {
+  spec format = question.terms.format
+  claim result.a == search.matching(format, trials, question.a.value).map(trial => trial.scheme)
+  claim result.b == search.matching(format, trials, question.b.value).map(trial => trial.scheme)
+
   Question { terms, a, b, .. } = question
   Listed {
     a: search.find_matches(terms.format, trials, a.value).map(trial => trial.scheme),
@@ -130,15 +134,39 @@ pub fn explanations_asked_for(
   place: Str,
   exact_total: big.Integer,
 ) -> Text {
+  claim result.bytes == trials.flat_map(
+    trial => explanation_asked_for(terms, top, trial, listed, place, exact_total).bytes
+  )
+
   var out = ""
   for trial in trials {
-    reason = "as asked, which gives {show.number(terms.format, trial.result)}"
-    out.add(heading(trial.scheme, place, reason))
-    out.add(listed.match_line(trial.scheme))
-    out.add(errors(terms, top, trial, exact_total))
+    out.add(explanation_asked_for(terms, top, trial, listed, place, exact_total))
   }
 
   out
+}
+
+fn explanation_asked_for(
+  terms: Terms,
+  top: Size,
+  trial: Trial,
+  listed: Listed,
+  place: Str,
+  exact_total: big.Integer,
+) -> Text {
+  // Between the heading and the errors is one line, which names just the machines that list it.
+  claim result.bytes
+    == heading(trial.scheme, place, asked_reason(terms.format, trial)).bytes
+      + verdict.match_line_for(listed.a.has(trial.scheme), listed.b.has(trial.scheme))
+      + errors(terms, top, trial, exact_total).bytes
+
+  heading(trial.scheme, place, asked_reason(terms.format, trial))
+    + listed.match_line(trial.scheme)
+    + errors(terms, top, trial, exact_total)
+}
+
+fn asked_reason(format: Format, trial: Trial) -> Text {
+  "as asked, which gives {show.number(format, trial.result)}"
 }
 
 fn overview(format: Format, a: Float, b: Float, exact_total: big.Integer) -> Text {

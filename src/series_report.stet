@@ -160,9 +160,21 @@ fn closest_table(closest: [Score], run_count: Size) -> Text {
   "\n" + report.indented_table(rows, [])
 }
 
-// Run 1 is the one that's replayed, but a scheme has to match all of a machine's runs.
 fn explanations_asked_for(weighed: Series, top: Size, trials: [Trial]) -> Text {
+  spec first = weighed.runs[0].terms
+  spec sum = audit.exact_total(first)
+  claim result
+    == report.explanations_asked_for(first, top, trials, listed_for(weighed), " on run 1", sum)
+
   terms = weighed.runs[0].terms
-  listed = Listed { a: weighed.matches(:a), b: weighed.matches(:b) }
+  listed = listed_for(weighed)
   report.explanations_asked_for(terms, top, trials, listed, " on run 1", audit.exact_total(terms))
+}
+
+// Run 1 is the one that's replayed, but a scheme has to match all of a machine's runs.
+fn listed_for(weighed: Series) -> Listed {
+  claim result.a == series.matching(weighed.schemes(), weighed.runs, :a)
+  claim result.b == series.matching(weighed.schemes(), weighed.runs, :b)
+
+  Listed { a: weighed.matches(:a), b: weighed.matches(:b) }
 }

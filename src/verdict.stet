@@ -63,7 +63,19 @@ pub fn list(matches: [Scheme]) -> Text {
 // The schemes that are listed as matching each machine.
 pub data Listed { a: List<Scheme>, b: List<Scheme> }
 
+pub spec fn match_line_for(matches_a: Bool, matches_b: Bool) -> [u8] {
+  machines = if matches_a == matches_b {
+    if matches_a { "A and B" } else { "neither A nor B" }
+  } else {
+    if matches_a { "A" } else { "B" }
+  }
+
+  "  It matches ".bytes + machines.bytes + ".\n".bytes
+}
+
 pub fn Listed.match_line(self, asked: Scheme) -> Text {
+  claim result.bytes == match_line_for(@a.has(asked), @b.has(asked))
+
   match (@a.has(asked), @b.has(asked)) {
     (true, true) => "  It matches A and B.\n"
     (true, false) => "  It matches A.\n"
