@@ -47,6 +47,20 @@ Options is cli.Cli {
   explain as "--explain SCHEME"
 }
 
+// The limits allow any argument to be read, so these say that only a FILE is ever opened.
+claim never uses files except [io.reader_or_stdin, io.Reader.each_line]
+
+claim before io.reader_or_stdin(path) { last path_named returned named and identical(path, named) }
+
+claim before path_named(file, _) {
+  last cli.parse<Options> returned options and is_file(options, file)
+}
+
+// Whether the name is the first operand of a triple.
+spec fn is_file(options: Options, name: Str) -> Bool {
+  name == options.file or any index, word in options.more { index % 3 == 0 and name == word.text() }
+}
+
 type BadInput { message: Text }
 
 fn read_result(format: Format, label: Str, word: Str) -> Reported {
@@ -58,17 +72,23 @@ fn read_result(format: Format, label: Str, word: Str) -> Reported {
 // Every operand is parsed as text, since cli has no type for a list that mixes files with results
 // such as -inf. Only an argument can become a path, so this finds the one that has the file's name.
 fn path_named(file: Str, arguments: [system.Setting]) -> Path? {
+  claim if succeeds and result is some(path) {
+    any argument in arguments { argument == file and identical(path, path_of(argument)) }
+  }
+
   if file == "-" { return none }
   if file.is_empty() {
     fail BadInput { message: "FILE: the path is empty (see --help)" }
   }
 
   for argument in arguments {
-    if argument == file { return "{argument}" }
+    if argument == file { return path_of(argument) }
   }
 
   panic("every operand is an argument")
 }
+
+fn path_of(argument: system.Setting) -> Path { "{argument}" }
 
 fn read_terms(format: Format, path: Path?) -> Terms {
   var inputs = Terms(format), line_number = 0

@@ -1,4 +1,5 @@
 // These tests run the real main on a simulated machine.
+import system { FakeDisk, FakeEnv, FakeLog, FakeStdin, FakeStdout }
 import server/scenarios { CommandResult, run_command, start_command, write_file }
 
 fn with_tool(scene: fn()) {
@@ -777,4 +778,37 @@ test "a replay matches a machine over all of its runs, whichever comes first" wi
       expect explained("backward", runs).contains(")\n  It matches {machines}.\n  It lost ")
     }
   })
+}
+
+test "only the arguments in a FILE's place are opened, though every argument names a file"
+    with Fs, Disk, FileInfo, FileControl = FakeDisk.new(),
+      Env = FakeEnv.new(),
+      Log = FakeLog.new(),
+      Stdin = FakeStdin.new("1\n"),
+      Stdout, Console = FakeStdout.new() {
+  (command, files, exit_code) = each(
+    ("f 1 2", "f", 0),
+    ("- 1 2", "", 0),
+    ("--top 3 --type f32 f --lanes 4 1 --threads=5 2 --explain backward", "f", 0),
+    ("f 1 none --top 3 g -inf 2 - 4 5 --explain backward h nan 6", "f g h", 0),
+    ("--top 3 -- 1 2 3 none 4 none 1 1 1", "1 none 1", 0),
+    ("f g h", "", 2),
+    ("f 1 2 g h i", "f", 2),
+    ("f 1 2 g 3", "f", 2),
+    ("f 1 2 --explain g", "f", 2),
+    ("f 1 2 --top g", "", 2),
+  )
+  for word in command.words() {
+    Env.arguments.push(word)
+    Fs.files[word] = "1\n".bytes
+  }
+
+  expect main() == exit_code
+  opened = Disk.open.calls.map(call => {
+    :path(path) = call.args.at else panic("a folder was opened")
+    path.display()
+  })
+
+  expect opened.join(" ") == files
+  expect Fs.read never called
 }
