@@ -8,7 +8,7 @@ import struct
 import subprocess
 from collections import namedtuple
 from fractions import Fraction
-from functools import reduce
+from functools import partial, reduce
 
 
 def whysum(*arguments, file="in"):
@@ -25,6 +25,18 @@ def listed(report, label):
     """Returns the names that the report lists as matching a result."""
     found = re.search(rf"^{label}: .* bit for bit\..*\n((?:  .*\n)+)", report, re.M)
     return found[1].split() if found else []
+
+
+def compare_match_lines(run_with, names, matching):
+    """Explains some schemes, and checks each one's line against each machine's `matching` names."""
+    asked = names[:: len(names) // 5] + [name for own in matching.values() for name in own[-1:]]
+    plain = run_with()
+    report = run_with(*(word for name in asked for word in ("--explain", name)))
+    assert report.startswith(plain) and report.count("It matches") == len(asked), report
+
+    machines = lambda name: " and ".join(label for label in "AB" if name in matching[label])
+    lines = re.findall(r"^  Replay of (\S+) .*as asked.*\n  It matches (.*)\.$", report, re.M)
+    assert lines == [(name, machines(name) or "neither A nor B") for name in asked], report
 
 
 def to_f32(exact):
@@ -179,17 +191,22 @@ def compare(type_name, rounded, count, columns, options):
         digits = 9 if type_name == "f32" else 17
         compare_losses(report, models[matching[0]], lost, columns == 2, digits)
 
+    a, b = results["sequential"], max(results.values())
+    giving = lambda value: [name for name in names if results[name] == value]
+    run_with = partial(whysum, a.hex(), b.hex(), *options)
+    compare_match_lines(run_with, names, {"A": giving(a), "B": giving(b)})
+
 
 # `results` has a float or None for each machine, and `replays` has each scheme's float.
 Run = namedtuple("Run", "file rows results replays")
 
 
-def weigh(runs):
+def weigh(runs, *options):
     """Runs the program on several runs."""
     words = []
     for run in runs:
         words += [run.file, *("none" if x is None else x.hex() for x in run.results.values())]
-    return whysum(*words[1:], file=words[0])
+    return whysum(*words[1:], *options, file=words[0])
 
 
 def names_tried(sizes, columns):
@@ -198,6 +215,12 @@ def names_tried(sizes, columns):
         write_input([[0.0] * columns] * size, f"zeros{size}")
     runs = [Run(f"zeros{size}", None, {"A": 0.0, "B": None}, {}) for size in sizes]
     return listed(weigh(runs), r"A, over \d+ runs")
+
+
+def matching_all(runs, names, label):
+    own = [run for run in runs if run.results[label] is not None]
+    agrees = lambda name: all(run.replays[name].hex() == run.results[label].hex() for run in own)
+    return [name for name in names if own and agrees(name)]
 
 
 def check_machine(report, runs, names, label):
@@ -269,10 +292,12 @@ def compare_several(columns):
         runs.append(Run(f"run{index}", rows, results, replays))
 
     # The same names are expected in either order.
+    matching = {label: matching_all(runs, names, label) for label in "AB"}
     kinds = set()
     for ordered in runs, random.sample(runs, len(runs)):
         report = weigh(ordered)
         kinds |= {check_machine(report, ordered, names, label) for label in "AB"}
+        compare_match_lines(partial(weigh, ordered), names, matching)
     return kinds
 
 
