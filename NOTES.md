@@ -1,10 +1,7 @@
 # Notes
 
 ## Open questions
-- With several runs, should `--explain`'s "It matches" line speak for run 1 alone? Going by the value in
-  its heading would say "It matches A." of a scheme that another run rules out, and "neither" of one in A's
-  list if A's run 1 is `none`. It would also match `nan` with `nan`. Each of those breaks rule 1, so for now
-  the line follows the lists.
+None.
 
 ## Rules that must always hold
 1. A scheme is listed as matching a machine just when it was tried and gives every bit of each of that
@@ -31,6 +28,9 @@
   the nearest float's, rounded up or down.
 - A decimal result with fewer than 17 significant digits (9 for f32) is read as the nearest float, with
   a warning. Zeros at its end count only if they're that float's own digits, and a decimal zero has none.
+- A decimal input's digits are counted as written, from its first nonzero one to its last, without the
+  exponent. A run gets a warning if its largest count, over both factors, is 6 to 16 (6 to 8 for f32). Hex
+  floats and bits aren't counted. The warning comes ahead of those about that run's results.
 - A result may be `inf` or `nan`. An infinity can match. A NaN never does, since its bits depend on the
   processor. 0 and -0 are different results.
 - Every running total starts at +0. A pairwise sum adds its runs of one or two terms sequentially, and
@@ -44,14 +44,16 @@
   totals are then folded only serially or in pairs.
 - For a single run, errors are shown for each result's first match, or else for the nearest replay,
   marked as no match. For a finite result, that's the first finite one with the smallest difference, if
-  there is one. Its report has no caveat about luck.
+  there is one.
+- A single run's report ends with the caveat about luck just when a scheme matches A or B. It comes after
+  the replays that `--explain` adds.
 - A replay that overflowed shows where it first did, in place of its errors.
 - What's "lost" is the exact answer minus the rounded one. Losses are ranked by their exact size, with
   the earlier first in a tie. The errors of unfused products are shown only as a total.
 - Terms are numbered from 1, leaving out blank lines and comments.
 - With several runs, a result may be `none`, but not both of a run's. Every run is a sum, or every run a
   dot product. `-` may be named once, and any other file is read each time that it's named. The first
-  bad run is named, and an incomplete triple counts as one.
+  bad run is named, and an incomplete triple counts as one. There's no cap on the number of runs.
 - A run that only one machine has a result for still helps to choose the schemes for both.
 - With several runs, A and B always get separate verdicts, each over the runs that it has results for.
   Errors are shown for the first match, on that machine's first run, and `--explain` replays run 1.
