@@ -812,3 +812,101 @@ test "only the arguments in a FILE's place are opened, though every argument nam
   expect opened.join(" ") == files
   expect Fs.read never called
 }
+
+// The tests below are of results that printing may have cut short.
+
+test "one result that's printed two ways isn't blamed on threads" with scenarios {
+  with_tool(() => {
+    expect run_command("tenths 0.60000000000000009 none tenths 0.6 none").stdout
+      .contains("\nA, over 2 runs: no scheme matches every run.\nCheck the inputs, ")
+  })
+}
+
+test "the pair that's named is the first that printing can't explain" with scenarios {
+  with_tool(() => {
+    write_terms("in", "0.1 0.2 0.3")
+    arguments =
+      "in 0.60000000000000009 0.6 in 0.6 0.6000000000000001 in 0.60000000000000020 0.000000"
+    expect run_command(arguments) == CommandResult {
+      exit_code: 0,
+      stdout: """
+        3 runs of a sum in f64, replayed under 24 schemes.
+
+          run  terms  match A  left  match B  left  file
+            1      3       21    21        3     3  in
+            2      3        3     0       21     0  in
+            3      3        0     0        0     0  in
+
+        Run 1: B has only 1 of 17 significant digits. If printing cut it short, these aren't the machine's bits.
+        Run 2: A has only 1 of 17 significant digits. If printing cut it short, these aren't the machine's bits.
+        Run 2: B has only 16 of 17 significant digits. If printing cut it short, these aren't the machine's bits.
+        Run 3: B has only 0 of 17 significant digits. If printing cut it short, these aren't the machine's bits.
+
+        A, over 3 runs: no scheme matches every run.
+        Runs 1 and 3 have the same inputs and different results, so no fixed order explains them.
+        Threads that add their totals as they finish can do that.
+
+          closest, but not a match  agrees in  first miss
+          sequential                1 of 3     run 2
+          backward                  1 of 3     run 1
+          pairwise-topdown          1 of 3     run 1
+          pairwise-bottomup         1 of 3     run 2
+          pairwise-blocked          1 of 3     run 2
+
+        B, over 3 runs: no scheme matches every run.
+        Check the inputs, and try the machine's own --lanes and --threads.
+
+          closest, but not a match  agrees in  first miss
+          sequential                1 of 3     run 1
+          backward                  1 of 3     run 2
+          pairwise-topdown          1 of 3     run 2
+          pairwise-bottomup         1 of 3     run 1
+          pairwise-blocked          1 of 3     run 1
+
+        """,
+    }
+  })
+}
+
+test "a short result still differs from one that's a unit of its last digit away" with scenarios {
+  with_tool(() => {
+    write_terms("in", "0.1 0.2 0.3")
+    arguments = "in 0.6000000000000001 0x3fe3333333333334 in 0.59999999999999998 5"
+    expect run_command(arguments) == CommandResult {
+      exit_code: 0,
+      stdout: """
+        2 runs of a sum in f64, replayed under 24 schemes.
+
+          run  terms  match A  left  match B  left  file
+            1      3       21    21       21    21  in
+            2      3        3     0        0     0  in
+
+        Run 1: A has only 16 of 17 significant digits. If printing cut it short, these aren't the machine's bits.
+        Run 2: B has only 1 of 17 significant digits. If printing cut it short, these aren't the machine's bits.
+
+        A, over 2 runs: no scheme matches every run.
+        Runs 1 and 2 have the same inputs and different results, so no fixed order explains them.
+        Threads that add their totals as they finish can do that.
+
+          closest, but not a match  agrees in  first miss
+          sequential                1 of 2     run 2
+          backward                  1 of 2     run 1
+          pairwise-topdown          1 of 2     run 1
+          pairwise-bottomup         1 of 2     run 2
+          pairwise-blocked          1 of 2     run 2
+
+        B, over 2 runs: no scheme matches every run.
+        Runs 1 and 2 have the same inputs and different results, so no fixed order explains them.
+        Threads that add their totals as they finish can do that.
+
+          closest, but not a match  agrees in  first miss
+          sequential                1 of 2     run 2
+          pairwise-bottomup         1 of 2     run 2
+          pairwise-blocked          1 of 2     run 2
+          lanes2-halves-scalar      1 of 2     run 2
+          lanes2-halves-masked      1 of 2     run 2
+
+        """,
+    }
+  })
+}
