@@ -1,4 +1,7 @@
+import printf
+import random
 import ./helpers { from_hardware, terms_of }
+import ./show
 
 fn reported(value: F64?) -> Reported? {
   value.map(x => Reported { value: from_hardware(:f64, x), few_digits: none })
@@ -95,4 +98,50 @@ test "results differ if their bits do, unless both are NaNs" {
   expect conflict_in([nan, negative_nan]) is none
   expect conflict_in([nan, negative_nan, run("1", 1.0)]) == (0, 2)
   expect conflict_in([run("1", 0.0), run("1", -0.0)]) == (0, 1)
+}
+
+// Whether two results for the same inputs, as they were printed, are called different.
+fn are_called_different(format: float.Format, first: Str, second: Str) -> Bool {
+  runs = [first, second].map(word => Run {
+    file: "",
+    terms: terms_of(format, "1"),
+    a: number.read_result(format, word),
+    b: none,
+  })
+
+  conflict_in(runs) is not none
+}
+
+test "one float is never called different from itself, however it's rounded" (
+  format: float.Format,
+  seed: u32,
+) {
+  var rng = random.new(seed)
+  x = helpers.awkward_float(format, edit rng, 0, [4, 70, 1100][rng.below(3)])
+  var words: List<Text> = [show.bits(format, x)]
+  for _ in 0..6 {
+    conversion = "efg"[rng.below(3)]
+    word = printf.format_double(helpers.to_hardware(format, x), conversion, rng.below(20))
+
+    // The largest floats can be rounded up beyond the type's range, and that's refused.
+    _ = number.read_result(format, word) catch :too_large { continue }
+    for other in words { expect not are_called_different(format, other, word) }
+    words.push(word)
+  }
+}
+
+test "a float that's rounded is still called different from one that's three units away" (
+  format: float.Format,
+  seed: u32,
+) {
+  var rng = random.new(seed)
+  x = helpers.to_hardware(format, helpers.awkward_float(format, edit rng, 0, 100))
+  word = printf.format_double(x, 'e', rng.below(format.digits - 2))
+  (mantissa, power) = word.cut('e')
+
+  // Zeros at the end may be padding.
+  places = show.without_end_zeros(mantissa.cut('.').1 else "").size
+  unit = F64(10).powi((power?.to_int() else panic("%e has an exponent")) - places)
+  other = from_hardware(format, x + each(-3.0, 3.0) * unit)
+  expect are_called_different(format, word, show.bits(format, other))
 }
