@@ -15,7 +15,7 @@ None.
 6. No addition that's left out of the table lost more than one that's in it, and each loss in
    the table is the one that went into the total.
 7. I'm told that no fixed order explains two runs only when they really have the same inputs and
-   different results.
+   different results. One float, correctly rounded to different lengths, is never called two results.
 8. Each replay that `--explain` adds, and no other, has exactly one of the four "It matches" lines, directly
    under its heading. It names a machine just when the scheme is in that machine's list, by rule 1.
 9. Only an argument in a FILE's place is ever opened, and never a result or an option's value.
@@ -61,6 +61,10 @@ None.
   most runs are named, with ties in the order they were tried, and without any that agree in none.
 - Two runs have the same inputs if those are the same floats, bit for bit and in order, so swapping a
   term's factors makes them different. Results differ if their bits do, but two NaNs never differ. The
-  pair that's named is the earliest run that differs so from an earlier one, and the first such one.
+  pair that's named is the earliest run that differs from an earlier one, and the first such one.
+- For that pair alone, a result with the warning about digits differs from another finite one only if their
+  floats are at least one unit of its last counted digit apart, or the larger unit if both have the warning.
+  The gap is exact, so 0.6 and 0.7, whose floats are just under 0.1 apart, don't differ. A decimal zero
+  differs from no finite result.
 - Counts have commas, but a run's number has none, like a term's.
 - A FILE that starts with a dash needs `--` before it only in run 1, and not if it starts like a number.

@@ -12,9 +12,21 @@ pub table Problem | message: Str {
   not_finite      | "isn't finite, so the sum has no exact total"
 }
 
-// A machine's answer. If it was written with too few digits to be sure that it names just one
-// float, `few_digits` is how many it had.
-pub data Reported { value: Float, few_digits: Int? }
+// How much of a float was written. A `short` decimal has too few digits to be sure that it names
+// just one float, and the last of them counts units of 10^last_place.
+pub type Precision = full | short(digits: Size, last_place: Int) | decimal_zero
+
+// A machine's answer.
+pub data Reported { value: Float, precision: Precision }
+
+// Returns how many significant digits the answer had, if that's too few.
+pub fn Reported.few_digits(self) -> Size? {
+  match @precision {
+    :full => none
+    :short(digits, _) => digits
+    :decimal_zero => 0
+  }
+}
 
 // Reads a term or a factor. A decimal becomes the nearest float, as it did in the user's program.
 pub fn read_input(format: Format, word: Str) -> Float {
@@ -29,20 +41,21 @@ pub fn read_input(format: Format, word: Str) -> Float {
 // with the nearest float would ignore the digits that differ.
 pub fn read_result(format: Format, word: Str) -> Reported {
   value = read(format, word)
-  if is_hex(word) or not format.is_finite(value) { return Reported { value, few_digits: none } }
+  if is_hex(word) or not format.is_finite(value) { return Reported { value, precision: :full } }
 
   digits = significant_digits(word)
-  if not is_printed_as(format.unpack(value), digits) { fail Problem.too_precise }
+  if digits.is_empty() { return Reported { value, precision: :decimal_zero } }
+
+  printed = rounded_to(format.unpack(value), digits) else fail Problem.too_precise
   count = unpadded_size(format, value, digits)
-  Reported { value, few_digits: if count < format.digits { count } else { none } }
+  if count >= format.digits { return Reported { value, precision: :full } }
+  Reported { value, precision: :short(count, printed.exponent + 1 - count) }
 }
 
 // Counts a decimal's significant digits. Zeros at the end count only if they're the float's own,
 // since a printer may have put them in place of the digits that it cut.
 fn unpadded_size(format: Format, value: Float, significant: Str) -> Size {
   digits = show.without_end_zeros(significant)
-  if digits.is_empty() { return 0 }
-
   grains = total.grains_of(format.unpack(value))
   own = show.leading_digits(grains, min(significant.size, format.digits), :half_even)
   if own.digits == digits { significant.size } else { digits.size }
@@ -142,11 +155,15 @@ fn significant_digits(decimal: Str) -> Text {
   digits
 }
 
-// Printers differ in how they round the last digit, and some pad with zeros after it.
-fn is_printed_as(value: Exact, significant: Str) -> Bool {
+// Returns the value, rounded to these digits, or none if it has others. Printers differ in how they
+// round the last digit, and some pad with zeros after it.
+fn rounded_to(value: Exact, significant: Str) -> show.Digits? {
   digits = show.without_end_zeros(significant)
-  if digits.is_empty() { return true }
-
   grains = total.grains_of(value)
-  [Round.down, Round.up].any(way => show.leading_digits(grains, digits.size, way).digits == digits)
+  for way in [Round.down, Round.up] {
+    rounded = show.leading_digits(grains, digits.size, way)
+    if rounded.digits == digits { return rounded }
+  }
+
+  none
 }

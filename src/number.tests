@@ -43,9 +43,9 @@ test "a result's digits must be a float's" {
   expect read_result(
     :f64,
     each("0.10000000000000001", "0.1000000000000000055511", "1.00000000000000010000e-1"),
-  ) == Reported { value: from_hardware(:f64, 0.1), few_digits: none }
-  expect read_result(:f64, "0.0100").few_digits == 3
-  expect read_result(:f64, "1e23").few_digits == 1
+  ) == Reported { value: from_hardware(:f64, 0.1), precision: :full }
+  expect read_result(:f64, "0.0100").few_digits() == 3
+  expect read_result(:f64, "1e23").few_digits() == 1
 }
 
 test "a result reads back however it was printed" (format: Format, seed: u32) {
@@ -71,7 +71,7 @@ test "a result that lost bits in printing gets a warning, unless it's another fl
   x = helpers.awkward_float(format, edit rng, 0, 60)
   word = helpers.to_hardware(format, x).to_fixed(places) + "0".repeat(padding)
   reported = read_result(format, word)
-  if reported.value != x and reported.few_digits is none {
+  if reported.value != x and reported.few_digits() is none {
     expect format.magnitude_bits(reported.value) != 0
     expect significant_digits(word).trim_chars("0")
       == significant_digits(show.number(format, reported.value)).trim_chars("0")
@@ -83,15 +83,17 @@ test "no word causes a panic" (format: Format, prefix: Bool, word: Text) {
 }
 
 test "a result is short of digits just when it has fewer than the type needs" {
-  expect read_result(:f64, "0.6000000000000001").few_digits == 16
-  expect read_result(:f64, "0.60000000000000009").few_digits is none
-  expect read_result(:f32, "0.60000002").few_digits == 8
-  expect read_result(:f32, "0.600000024").few_digits is none
+  expect read_result(:f64, "0.6000000000000001").few_digits() == 16
+  expect read_result(:f64, "0.60000000000000009").few_digits() is none
+  expect read_result(:f32, "0.60000002").few_digits() == 8
+  expect read_result(:f32, "0.600000024").few_digits() is none
 }
 
 test "zeros at the end count as digits just when they're the float's own" {
-  expect read_result(:f64, each("0.50000000000000000", "5.0000000000000000e-01")).few_digits is none
-  expect read_result(:f64, each("0.10000000000000000", "100000000000000000000000")).few_digits == 1
-  expect read_result(:f32, "0.123456700").few_digits == 7
-  expect read_result(:f64, each("0", "-0.000000", "0.00000000000000000000")).few_digits == 0
+  expect read_result(:f64, each("0.50000000000000000", "5.0000000000000000e-01")).few_digits()
+    is none
+  expect read_result(:f64, each("0.10000000000000000", "100000000000000000000000")).few_digits()
+    == 1
+  expect read_result(:f32, "0.123456700").few_digits() == 7
+  expect read_result(:f64, each("0", "-0.000000", "0.00000000000000000000")).few_digits() == 0
 }

@@ -196,7 +196,7 @@ fn difference(format: Format, a: Float, b: Float) -> Text {
 }
 
 pub fn digits_warning(format: Format, label: Str, reported: Reported) -> Text {
-  count = reported.few_digits else return ""
+  count = reported.few_digits() else return ""
   "{label} has only {count} of {format.digits} significant digits. If printing cut it short, "
     + "these aren't the machine's bits.\n"
 }

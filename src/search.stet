@@ -132,7 +132,8 @@ fn is_nearer(format: Format, x: Float, y: Float, target: Float) -> Bool {
   distance(format, x, target).compare(distance(format, y, target)) < 0
 }
 
-fn distance(format: Format, x: Float, y: Float) -> big.Integer {
+// Returns how far apart two finite floats are, in grains.
+pub fn distance(format: Format, x: Float, y: Float) -> big.Integer {
   claim result.value() == (format.worth(x) - format.worth(y)).abs()
 
   total.grains_of(format.unpack(x)).sub(total.grains_of(format.unpack(y))).abs()

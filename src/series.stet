@@ -1,9 +1,11 @@
 // Weighs several runs of the same two machines together. A run is named by its index, from 0.
+import big
 import parallel
 import ./catalog { Shape }
-import ./float { Float }
+import ./exact { grain_exponent }
+import ./float { Float, Format }
 import ./ideal
-import ./number { Reported }
+import ./number { Precision, Reported }
 import ./scheme { Scheme }
 import ./search { Trial }
 import ./terms { Terms }
@@ -160,9 +162,29 @@ pub spec fn is_conflict(runs: [Run], side: Side, earlier: Int, later: Int) -> Bo
     and y.reported(side) is some(second)
     and first.value.bits != second.value.bits
     and not (format.is_nan(first.value) and format.is_nan(second.value))
+    and not may_be_one_float(format, first, second)
     and y.terms.format == format
     and x.terms.addends == y.terms.addends
     and x.terms.factors == y.terms.factors
+}
+
+// Whether the digits that either result lacks could be all that sets them apart.
+spec fn may_be_one_float(format: Format, x: Reported, y: Reported) -> Bool {
+  gap = (format.worth(x.value) - format.worth(y.value)).abs()
+  format.is_finite(x.value)
+    and format.is_finite(y.value)
+    and (is_below_last_digit(gap, x.precision) or is_below_last_digit(gap, y.precision))
+}
+
+// Whether a gap, in grains, is less than one unit of a result's last significant digit.
+spec fn is_below_last_digit(gap: Int, precision: Precision) -> Bool {
+  one = big.power(2, -grain_exponent)
+  match precision {
+    :full => false
+    :short(_, place) if place >= 0 => gap < one * big.power(10, place)
+    :short(_, place) => gap * big.power(10, -place) < one
+    :decimal_zero => true
+  }
 }
 
 pub fn first_conflict(runs: [Run], side: Side) -> Conflict? {
@@ -185,6 +207,9 @@ pub fn first_conflict(runs: [Run], side: Side) -> Conflict? {
   }
 
   for later, run in runs {
+    // A repeat can't bring a new conflict, and measuring it against every earlier run is slow.
+    if runs[..later].any(other => run.repeats(other, side)) { continue }
+
     if runs[..later].find_where(other => other.conflicts_with(run, side)) is some(earlier) {
       return Conflict { earlier, later }
     }
@@ -193,9 +218,30 @@ pub fn first_conflict(runs: [Run], side: Side) -> Conflict? {
   none
 }
 
-// The results are compared first, since the inputs may be long.
+fn Run.repeats(self, other: Run, side: Side) -> Bool {
+  @reported(side) is some(mine)
+    and other.reported(side) == mine
+    and @terms.has_same_floats(other.terms)
+}
+
+// The results' bits are compared first, since the inputs may be long.
 fn Run.conflicts_with(self, other: Run, side: Side) -> Bool {
   (some(mine), some(theirs)) = (@reported(side), other.reported(side)) else return false
-  are_both_nan = @terms.format.is_nan(mine.value) and @terms.format.is_nan(theirs.value)
-  mine.value != theirs.value and not are_both_nan and @terms == other.terms
+  if mine.value == theirs.value or not @terms.has_same_floats(other.terms) { return false }
+
+  format = @terms.format
+  if format.is_nan(mine.value) and format.is_nan(theirs.value) { return false }
+  if not format.is_finite(mine.value) or not format.is_finite(theirs.value) { return true }
+
+  gap = search.distance(format, mine.value, theirs.value)
+  not could_hide(mine.precision, gap) and not could_hide(theirs.precision, gap)
+}
+
+// Whether printing to this precision could account for a gap of this many grains.
+fn could_hide(precision: Precision, gap: big.Integer) -> Bool {
+  claim result == is_below_last_digit(gap.value(), precision)
+
+  :short(_, place) = precision else return precision is :decimal_zero
+  ten = big.Integer.from_int(10)
+  gap.mul(ten.pow(max(-place, 0))).compare(ten.pow(max(place, 0)).shl(-grain_exponent)) < 0
 }

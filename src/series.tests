@@ -4,7 +4,7 @@ import ./helpers { from_hardware, terms_of }
 import ./show
 
 fn reported(value: F64?) -> Reported? {
-  value.map(x => Reported { value: from_hardware(:f64, x), few_digits: none })
+  value.map(x => Reported { value: from_hardware(:f64, x), precision: :full })
 }
 
 // The input's lines are separated by commas.
@@ -92,7 +92,7 @@ test "results differ if their bits do, unless both are NaNs" {
   nan = run("1", F64.nan())
   negative_nan = Run {
     ..nan,
-    a: Reported { value: Float { bits: 0xfff8_0000_0000_0001 }, few_digits: none },
+    a: Reported { value: Float { bits: 0xfff8_0000_0000_0001 }, precision: :full },
   }
 
   expect conflict_in([nan, negative_nan]) is none
@@ -101,7 +101,7 @@ test "results differ if their bits do, unless both are NaNs" {
 }
 
 // Whether two results for the same inputs, as they were printed, are called different.
-fn are_called_different(format: float.Format, first: Str, second: Str) -> Bool {
+fn are_called_different(format: Format, first: Str, second: Str) -> Bool {
   runs = [first, second].map(word => Run {
     file: "",
     terms: terms_of(format, "1"),
@@ -113,7 +113,7 @@ fn are_called_different(format: float.Format, first: Str, second: Str) -> Bool {
 }
 
 test "one float is never called different from itself, however it's rounded" (
-  format: float.Format,
+  format: Format,
   seed: u32,
 ) {
   var rng = random.new(seed)
@@ -131,7 +131,7 @@ test "one float is never called different from itself, however it's rounded" (
 }
 
 test "a float that's rounded is still called different from one that's three units away" (
-  format: float.Format,
+  format: Format,
   seed: u32,
 ) {
   var rng = random.new(seed)
@@ -144,4 +144,36 @@ test "a float that's rounded is still called different from one that's three uni
   unit = F64(10).powi((power?.to_int() else panic("%e has an exponent")) - places)
   other = from_hardware(format, x + each(-3.0, 3.0) * unit)
   expect are_called_different(format, word, show.bits(format, other))
+}
+
+test "a short result differs from those that are at least a unit of its last digit away" {
+  (first, second, is_different) = each(
+    ("5", "0x1.8p2", true),
+    ("5", "0x1.7ffffffffffffp2", false),
+    ("-5", "-0x1p2", true),
+    ("-5", "-0x1.0000000000001p2", false),
+    ("5", "-5", true),
+    ("5", "5.9", false),                     // The larger unit applies.
+    ("5.0", "5.9", true),                    // This zero is the float's own.
+    ("0.60000000000000000", "0.65", false),  // These aren't.
+    ("5D2", "599", false),
+    ("500", "501", true),
+    ("0.6", "0.7", false),  // The floats are just under 0.1 apart.
+    ("0.7", "0.8", true),
+    ("1e23", "1.5e23", false),  // The first one's float is 9.99…e22.
+    ("5e-324", "0x0p0", true),
+    ("1e308", "-1e308", true),
+  )
+  expect are_called_different(:f64, first, second) == is_different
+  expect are_called_different(:f64, second, first) == is_different
+}
+
+test "a short result that's given again in full can bring a conflict" {
+  short = Run { ..run("1", none), a: number.read_result(:f64, "0.6") }
+  expect conflict_in([short, run("1", 0.61), short, run("1", 0.6)]) == (1, 3)
+}
+
+test "a decimal zero differs from no finite result, but printing explains no overflow" {
+  expect not are_called_different(:f64, each("0", "-0.000", "0e-99"), each("-0x0p0", "1e308"))
+  expect are_called_different(:f64, each("0", "1e308"), each("inf", "-inf", "nan"))
 }

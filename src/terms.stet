@@ -48,6 +48,11 @@ pub fn Terms.kind(self) -> Str {
   if @is_dot_product() { "dot product" } else { "sum" }
 }
 
+// Whether the inputs are the same, bit for bit and in order, however they were written.
+pub fn Terms.has_same_floats(self, other: Terms) -> Bool {
+  @format == other.format and @addends == other.addends and @factors == other.factors
+}
+
 // Returns a term's value before any rounding.
 pub fn Terms.exact(self, index: Int) -> Exact {
   claim result.worth() == @worth(index)
