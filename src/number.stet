@@ -37,6 +37,23 @@ pub fn read_input(format: Format, word: Str) -> Float {
   value
 }
 
+// Counts a decimal input's digits, from its first that isn't 0 to its last. A hex float or a
+// float's bits has none.
+pub fn input_digits(word: Str) -> Size {
+  var seen = 0, count = 0
+  for c in word.bytes {
+    if c.is_letter() { break }  // This starts the exponent, or is the x of 0x.
+    if c is '1'..='9' {
+      seen += 1
+      count = seen
+    } else if c == '0' and seen > 0 {
+      seen += 1
+    }
+  }
+
+  count
+}
+
 // Reads a machine's answer. A decimal that no float would be printed as is refused, since a match
 // with the nearest float would ignore the digits that differ.
 pub fn read_result(format: Format, word: Str) -> Reported {

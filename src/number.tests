@@ -97,3 +97,10 @@ test "zeros at the end count as digits just when they're the float's own" {
   expect read_result(:f32, "0.123456700").few_digits() == 7
   expect read_result(:f64, each("0", "-0.000000", "0.00000000000000000000")).few_digits() == 0
 }
+
+test "an input's digits run from its first that isn't 0 to its last, without the exponent" {
+  expect input_digits(each("102", "-0.0010200", "+10.2e123", "001020000.", "1.02D-11", ".102E5"))
+    == 3
+  expect input_digits(each("0", "-0.000e15", "0x1.234567p12", "-0X123P1", "0x4028123456789012"))
+    == 0
+}

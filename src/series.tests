@@ -82,6 +82,7 @@ test "a conflict is between one machine's own results" {
 
 test "inputs are the same only if they're the same floats in the same order" {
   expect conflict_in([run("0.5,3", 1.0), run("0x1p-1,# three,30e-1", 2.0)]) == (0, 1)
+  expect conflict_in([run("0.1", 1.0), run("0.10000000000000001", 2.0)]) == (0, 1)
 
   (first, second) =
     each(("1,2", "2,1"), ("1,0", "1,-0"), ("1", "1,0"), ("2 3", "3 2"), ("2 3", "6 1"))

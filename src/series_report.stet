@@ -54,9 +54,11 @@ fn counts(scores: [Score], index: Int) -> (Text, Text) {
 fn digits_warnings(runs: [Run]) -> Text {
   var out = ""
   for index, run in runs {
+    prefix = "Run {index + 1}: "
+    out.add(report.inputs_warning(run.terms, prefix))
     for side in Side.all {
       reported = run.reported(side) else continue
-      out.add(report.digits_warning(run.terms.format, "Run {index + 1}: {side.label}", reported))
+      out.add(report.digits_warning(run.terms.format, prefix + side.label, reported))
     }
   }
 

@@ -7,11 +7,13 @@ import ./number
 pub data Factors { left: Float, right: Float }
 
 // `addends` has what an unfused machine adds for each term: the number, or the rounded product.
-// `factors` is empty in a plain sum.
+// `factors` is empty in a plain sum. `most_digits` is the most significant digits that any decimal
+// was written with.
 pub type Terms {
   pub readonly format: Format,
   pub readonly addends: List<Float> = [],
   pub readonly factors: List<Factors> = [],
+  pub readonly most_digits: Size = 0,
 }
   claim @factors.is_empty() or @factors.size == @addends.size
   claim if @factors.is_empty() {
@@ -89,6 +91,9 @@ pub fn Terms.add_line(edit self, line: [u8]) {
   } else {
     @addends.push(left)
   }
+
+  @most_digits = max(@most_digits, number.input_digits(first))
+  if second is some(word) { @most_digits = max(@most_digits, number.input_digits(word)) }
 }
 
 fn read(format: Format, word: Str) -> Float {

@@ -21,3 +21,8 @@ test "a bad line is refused" {
   terms.add_line([u8('#'), 0xff])
   expect terms.add_line([u8('1'), 0xff]) fails :not_text
 }
+
+test "the most digits may be on any line, and in either factor, but not in a comment" {
+  text = each("1.25\n1", "1\n1.25 # 123456", "1.25 1\n1 1", "1 1\n0x1.2345p0 1.25")
+  expect terms_of(:f64, text).most_digits == 3
+}
