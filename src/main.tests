@@ -215,6 +215,18 @@ test "bad input is refused, with its place" with scenarios {
   })
 }
 
+test "an infinity or a NaN in Windows' older spelling is refused, with its line" with scenarios {
+  with_tool(() => {
+    expect run_command("- inf inf", input: "0.5\n1.#INF\n2\n")
+      == refusal("line 2: \"1.#INF\" isn't a number")
+
+    write_file("good", "0.5 2 #fine\n")
+    write_file("bad", "# x y\n0.5 2\n3 1.#QNAN\n")
+    expect run_command("good 1 1 bad nan nan")
+      == refusal("run 2: line 3: \"1.#QNAN\" isn't a number")
+  })
+}
+
 test "a reader that goes away ends the tool with 141" with scenarios {
   with_tool(() => {
     process = start_command("tenths 1 2")
