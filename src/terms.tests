@@ -1,3 +1,4 @@
+import random
 import ./helpers { from_hardware, terms_of }
 
 test "one column is a sum, and comments and blank lines are skipped" {
@@ -25,4 +26,43 @@ test "a bad line is refused" {
 test "the most digits may be on any line, and in either factor, but not in a comment" {
   text = each("1.25\n1", "1\n1.25 # 123456", "1.25 1\n1 1", "1 1\n0x1.2345p0 1.25")
   expect terms_of(:f64, text).most_digits == 3
+}
+
+test "a line is read as its whole words, up to one that starts with #, or else refused" (
+  seed: u32,
+) {
+  var rng = random.new(seed)
+  pieces = [
+    "", "1", "-1.", "0.5", "2e1", "3D0", "0x1p3", "0x4028000000000000", "INF", "4 ", " 5", "#",
+  ]
+  for byte in 0..128 {
+    before = pieces[rng.below(pieces.size)]
+    after = pieces[rng.below(pieces.size)]
+    line = "{["", "6 "][rng.below(2)]}{before}{Char(u8(byte))}{after}"
+    words = line.words().list()
+    numbers = words[..words.find_where(word => word.starts_with("#")) else words.size]
+    expected = numbers.filter_map(word => read_or_none(word))
+    var terms = Terms(:f64)
+    if numbers.size > 2 or expected.size < numbers.size {
+      expect terms.add_line(line) fails _
+    } else {
+      terms.add_line(line)
+      factors = terms.factors.flat_map(pair => [pair.left, pair.right])
+      expect expected == if terms.is_dot_product() { factors } else { terms.addends }
+    }
+  }
+}
+
+fn read_or_none(word: Str) -> Float? {
+  read(:f64, word) catch _ { return none }
+}
+
+test "no word is read as just the number that it starts with" {
+  start = each("1", "-1.", "0.5", "2e1", "3D0", "0x1p3", "0x4028000000000000")
+  for byte in 0..256 {
+    if u8(byte).is_space() or u8(byte).is_digit() or byte == '.' { continue }
+    for rest in ["", "INF"] {
+      expect terms_of(:f64, "{start}{Char(u8(byte))}{rest}") fails :bad_number(_, _)
+    }
+  }
 }
