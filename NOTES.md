@@ -19,11 +19,13 @@ None.
 8. Each replay that `--explain` adds, and no other, has exactly one of the four "It matches" lines, directly
    under its heading. It names a machine just when the scheme is in that machine's list, by rule 1.
 9. Only an argument in a FILE's place is ever opened, and never a result or an option's value.
+10. No word of the input is ever read as just its first part.
 
 ## Other rules
 - A decimal input becomes the nearest float, and the exact total is that of those floats.
 - Inputs must be finite, there must be at least one, and every line has as many numbers as the first.
 - A comma isn't a separator, so that a decimal comma can't turn a sum into a dot product.
+- A word with a `#` inside it is refused as not a number, ahead of any other complaint about its line.
 - A hex float that the type can't hold exactly is refused. So is a decimal result whose digits aren't
   the nearest float's, rounded up or down.
 - A decimal result with fewer than 17 significant digits (9 for f32) is read as the nearest float, with

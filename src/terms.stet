@@ -75,8 +75,7 @@ pub spec fn Terms.total_before(self, end: Int) -> Int {
 }
 
 pub fn Terms.add_line(edit self, line: [u8]) {
-  (before_comment, _) = line.cut('#')
-  text = before_comment.utf8() else fail BadLine.not_text
+  text = without_comment(line).utf8() else fail BadLine.not_text
   var words = text.words()
   first = words.next() else return
   second = words.next()
@@ -94,6 +93,22 @@ pub fn Terms.add_line(edit self, line: [u8]) {
 
   @most_digits = max(@most_digits, number.input_digits(first))
   if second is some(word) { @most_digits = max(@most_digits, number.input_digits(word)) }
+}
+
+// A # starts a comment only if it starts a word. Any other word that has one is refused here, since
+// what follows it could pass for too many numbers, as in "0.5# one half".
+fn without_comment(line: [u8]) -> [u8] {
+  // The line is only ever cut between words, and at a #.
+  claim if succeeds { result.is_prefix_of(line) }
+  claim if succeeds and result.size < line.size {
+    line[result.size] == '#' and (result.is_empty() or line[result.size - 1].is_space())
+  }
+
+  at = line.find('#') else return line
+  if at == 0 or line[at - 1].is_space() { return line[..at] }
+
+  word = line.words().first_where(each => each.has('#')) else panic("a # is in some word")
+  fail BadLine.bad_number(word.utf8_lossy(), :not_a_number)
 }
 
 fn read(format: Format, word: Str) -> Float {

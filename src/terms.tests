@@ -28,6 +28,12 @@ test "the most digits may be on any line, and in either factor, but not in a com
   expect terms_of(:f64, text).most_digits == 3
 }
 
+test "a word with a # inside it isn't a number, whatever comes after it" {
+  word = each("1.#INF", "-1.#IND", "1.#QNAN", "0.5#half", "0.5#")
+  text = each("", "1\n", "1 2\n", "1 2\n3 ") + word + each("", " # a note", " one half")
+  expect terms_of(:f64, text) fails :bad_number(word, :not_a_number)
+}
+
 test "a line is read as its whole words, up to one that starts with #, or else refused" (
   seed: u32,
 ) {
