@@ -11,6 +11,8 @@ fn refusal(message: Str) -> CommandResult {
   CommandResult { exit_code: 2, stderr: "whysum: {message}\n" }
 }
 
+const caveat = "\nOn one run, a calculation that isn't replayed often matches by luck. Add runs of other lengths.\n"
+
 test "a fused dot product is told from an unfused one" with scenarios {
   with_tool(() => {
     output = run_command("dot 0 8.3266726846886737e-19").stdout
@@ -59,6 +61,8 @@ test "a whole report, which has no words but these about a cause" with scenarios
           +6.557e-09  term 2     term 1  110000000.21000001
           -6.019e-09  term 1     zero    110000000.00000001
 
+        On one run, a calculation that isn't replayed often matches by luck. Add runs of other lengths.
+
         """,
     }
   })
@@ -96,6 +100,8 @@ test "the additions that lost the most are shown for a match, and for a scheme t
         lost most  by adding  to      which gave
                +3  term 4     term 2  -1e+17
 
+      On one run, a calculation that isn't replayed often matches by luck. Add runs of other lengths.
+
       """)
   })
 }
@@ -132,6 +138,8 @@ test "--top can show more than the usual five additions" with scenarios {
           +1.776e-15  term 12    terms 13-16  -23.200000000000003
           +1.776e-15  term 11    terms 12-16  -30.800000000000004
 
+        On one run, a calculation that isn't replayed often matches by luck. Add runs of other lengths.
+
         """,
     }
   })
@@ -142,10 +150,11 @@ test "the nearest replay is marked as no match, and an overflow is located" with
     expect run_command("tenths 1 1").stdout
       .contains("Replay of sequential (not a match, but the nearest: 0.60000000000000009)")
     expect run_command("- inf inf", input: "1\n1e308\n1e308").stdout.ends_with(
-      "It first overflowed in adding term 3 to terms 1-2, so its errors have no total.\n"
+      "It first overflowed in adding term 3 to terms 1-2, so its errors have no total.\n{caveat}"
     )
-    expect run_command("- inf inf --type f32", input: "1 1\n1e30 1e30").stdout
-      .ends_with("It first overflowed in the product of term 2, so its errors have no total.\n")
+    expect run_command("- inf inf --type f32", input: "1 1\n1e30 1e30").stdout.ends_with(
+      "It first overflowed in the product of term 2, so its errors have no total.\n{caveat}"
+    )
   })
 }
 
@@ -628,8 +637,10 @@ fn explained(schemes: Str, arguments: Str, input: Str = "") -> Text {
 
   options = schemes.words().map(name => "--explain {name}").join(" ")
   full = run_command("{options} {arguments}", input: input)
-  expect full.exit_code == 0 and full.stdout.starts_with(plain.stdout)
-  full.stdout[plain.stdout.size..]
+  before = plain.stdout.trim_suffix(caveat)
+  after = plain.stdout[before.size..]
+  expect full.exit_code == 0 and full.stdout.starts_with(before) and full.stdout.ends_with(after)
+  full.stdout[before.size..full.stdout.size - after.size]
 }
 
 test "each replay that's asked for says which machine it matches" with scenarios {
@@ -960,6 +971,8 @@ test "inputs that were printed with %.15g get a warning, ahead of a result's" wi
           Replay of sequential (not a match, but the nearest: -1.8656232656232656)
           It lost +5.69e-16 against the exact total: +5.69e-16 in 8 rounded additions.
 
+        On one run, a calculation that isn't replayed often matches by luck. Add runs of other lengths.
+
         """,
     }
   })
@@ -1017,6 +1030,60 @@ test "the inputs get a warning just when the longest has 6 to 16 digits" with sc
     for count in 1..=20 {
       output = run_command("- 1 1", input: "0.{"3".repeat(count)}\n0.5\n").stdout
       expect output.contains("The inputs have at most {count} of 17 ") == (6 <= count <= 16)
+    }
+  })
+}
+
+// The tests below are of the caveat about luck.
+
+test "a plain loop that GCC partly fused matches by luck, and gets the caveat" with scenarios {
+  with_tool(() => {
+    var input = ""
+    for line in 1..=61 { input.add("{line % 7 - 3}.1 0.{line}\n") }
+    expect run_command("- -0.71599999999999897 -0.71599999999999897", input: input)
+      == CommandResult {
+        exit_code: 0,
+        stdout: """
+          A dot product of 61 terms in f64, replayed under 388 schemes.
+
+                         value                     bits                exact total - value
+            A            -0.71599999999999897      0xbfe6e978d4fdf3ad  -6.945e-16
+            B            -0.71599999999999897      0xbfe6e978d4fdf3ad  -6.945e-16
+            exact total  -0.715999999999999665101
+
+          A and B have the same bits.
+
+          A and B: 2 schemes match bit for bit. Any of them could have given it, so none is the certain cause.
+            lanes8-halves-masked  threads3-even-serial/lanes8-halves-scalar+fma
+
+            Replay of lanes8-halves-masked (the first match, only as an example)
+            It lost -6.945e-16 against the exact total: -7.147e-16 in 28 rounded additions, +2.021e-17 in products.
+
+             lost most  by adding  to               which gave
+             -2.22e-16  term 39    4 of terms 7-31  -2.2779999999999996
+             -2.22e-16  term 54    6 of terms 6-46  2.3120000000000003
+            -1.388e-16  term 31    3 of terms 7-23  -2.7069999999999999
+             +1.11e-16  term 14    term 6           1.4259999999999997
+             -1.11e-16  term 20    2 of terms 4-12  1.3120000000000003
+
+          On one run, a calculation that isn't replayed often matches by luck. Add runs of other lengths.
+
+          """,
+      }
+  })
+}
+
+test "the caveat about luck is only for a single run in which either result is matched"
+    with scenarios {
+  with_tool(() => {
+    for results in ["0.6 5", "5 0.6", "nan 0.6", "0.6 0.6000000000000001 --explain backward"] {
+      output = run_command("tenths {results}").stdout
+      expect output.ends_with(caveat) and output.count("by luck") == 1
+    }
+
+    for results in ["5 6", "5 5 --explain backward", "nan nan", "0.6 0.6 tenths 0.6 none"] {
+      output = run_command("tenths {results}").stdout
+      expect output.contains("Replay of") and not output.contains("by luck")
     }
   })
 }

@@ -19,6 +19,8 @@ const error_digits = 4
 // Inputs with fewer digits than this are taken to be whole. It's the number that C's %g prints.
 const fewest_cut_digits = 6
 
+const luck_caveat = "\nOn one run, a calculation that isn't replayed often matches by luck. Add runs of other lengths.\n"
+
 // `top` is how many additions to show for each replay.
 pub data Question { terms: Terms, a: Reported, b: Reported, top: Size }
 
@@ -38,6 +40,10 @@ pub fn write(question: Question, trials: [Trial], asked_for: [Trial]) -> Text {
       + section(question, trials, "B", question.b.value, sum).bytes
   }
 
+  // The caveat about luck comes last, just when a scheme matches either result.
+  spec has_match = not search.matching(question.terms.format, trials, question.a.value).is_empty()
+    or not search.matching(question.terms.format, trials, question.b.value).is_empty()
+
   claim result.bytes
     == introduction(question, trials.size, sum).bytes
       + sections
@@ -49,6 +55,7 @@ pub fn write(question: Question, trials: [Trial], asked_for: [Trial]) -> Text {
         "",
         sum,
       ).bytes
+      + (if has_match { luck_caveat } else { "" }).bytes
 
   (a, b) = (question.a.value, question.b.value)
   exact_total = audit.exact_total(question.terms)
@@ -61,7 +68,8 @@ pub fn write(question: Question, trials: [Trial], asked_for: [Trial]) -> Text {
   }
 
   listed = listed_for(question, trials)
-  out + explanations_asked_for(question.terms, question.top, asked_for, listed, "", exact_total)
+  out.add(explanations_asked_for(question.terms, question.top, asked_for, listed, "", exact_total))
+  if listed.a.is_empty() and listed.b.is_empty() { out } else { out + luck_caveat }
 }
 
 fn listed_for(question: Question, trials: [Trial]) -> Listed {

@@ -10,6 +10,11 @@ from collections import namedtuple
 from fractions import Fraction
 from functools import partial, reduce
 
+CAVEAT = (
+    "\nOn one run, a calculation that isn't replayed often matches by luck. "
+    "Add runs of other lengths.\n"
+)
+
 
 def whysum(*arguments, file="in"):
     command = [os.environ["PROGRAM"], file, *arguments]
@@ -32,7 +37,9 @@ def compare_match_lines(run_with, names, matching):
     asked = names[:: len(names) // 5] + [name for own in matching.values() for name in own[-1:]]
     plain = run_with()
     report = run_with(*(word for name in asked for word in ("--explain", name)))
-    assert report.startswith(plain) and report.count("It matches") == len(asked), report
+    before, caveat, after = plain.partition(CAVEAT)
+    assert report.startswith(before) and report.endswith(caveat + after), report
+    assert report.count("It matches") == len(asked), report
 
     machines = lambda name: " and ".join(label for label in "AB" if name in matching[label])
     lines = re.findall(r"^  Replay of (\S+) .*as asked.*\n  It matches (.*)\.$", report, re.M)
@@ -158,7 +165,8 @@ def compare_losses(report, model, lost, has_products, digits):
         (signed(loss), place(addend), place(total), f"{float(result):.{digits}g}"): abs(loss)
         for loss, addend, total, result in model.losses
     }
-    table = report.split("which gave\n")[1].splitlines()
+    assert report.endswith(CAVEAT), report
+    table = report.removesuffix(CAVEAT).split("which gave\n")[1].splitlines()
     shown = [tuple(re.split("  +", line.strip())) for line in table]
     assert len(set(shown)) == len(shown), report
     assert [rows.get(row) for row in shown] == sorted(rows.values(), reverse=True)[:5], report
