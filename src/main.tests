@@ -1087,3 +1087,12 @@ test "the caveat about luck is only for a single run in which either result is m
     }
   })
 }
+
+// The tests below are of arguments that start with dashes.
+
+test "a mistyped option after the results isn't taken for another run" with scenarios {
+  with_tool(() => {
+    expect run_command("tenths 1 2 --tpye f32")
+      == refusal("unknown option --tpye. Did you mean --type? (see --help)")
+  })
+}
