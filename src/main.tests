@@ -1096,3 +1096,27 @@ test "a mistyped option after the results isn't taken for another run" with scen
       == refusal("unknown option --tpye. Did you mean --type? (see --help)")
   })
 }
+
+test "what has two dashes and isn't an option is refused anywhere, just as when it's first"
+    with scenarios {
+  with_tool(() => {
+    word =
+      each("--tpye", "--tpye=f32", "--thread", "--TOP", "--1", "--inf", "---", "--=", "--help=x")
+    first = run_command("{word} tenths 1 2")
+    expect first.exit_code == 2 and first.stderr.ends_with("(see --help)\n")
+
+    // It's put at the end, and in place of each comma. All but the first two have another mistake.
+    for command in [
+      ",tenths,1,2",
+      ",--top 1,tenths,-inf,none,--lanes=4,tenths,1,2,--explain backward",
+      ",missing,one,2,tenths",
+      ",tenths,1,2,--top x",
+      ",tenths",
+    ] {
+      parts = command.split(',').list()
+      for at in 1..=parts.size {
+        expect run_command("{parts[..at].join(" ")} {word} {parts[at..].join(" ")}") == first
+      }
+    }
+  })
+}
