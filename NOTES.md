@@ -69,4 +69,7 @@ None.
   The gap is exact, so 0.6 and 0.7, whose floats are just under 0.1 apart, don't differ. A decimal zero
   differs from no finite result.
 - Counts have commas, but a run's number has none, like a term's.
-- A FILE that starts with a dash needs `--` before it only in run 1, and not if it starts like a number.
+- A FILE that starts with one dash needs `--` before it only in run 1, and not if it starts like a number.
+  One that starts with two always does.
+- The first unknown option with two dashes is refused ahead of any other mistake, but `--help` still gives
+  the help. One in the place of an option's value, as in `--top --tpye`, is reported as a missing value.

@@ -53,7 +53,7 @@ claim never uses files except [io.reader_or_stdin, io.Reader.each_line]
 claim before io.reader_or_stdin(path) { last path_named returned named and identical(path, named) }
 
 claim before path_named(file, _) {
-  last cli.parse<Options> returned options and is_file(options, file)
+  last read_options returned options and is_file(options, file)
 }
 
 // Whether the name is the first operand of a triple.
@@ -208,6 +208,37 @@ fn answer(options: Options, arguments: [system.Setting]) -> Text {
   }
 }
 
+// So that a result can be -inf, cli takes any word after the first FILE for an operand, unless it's
+// a known option. So this tries each word that has two dashes in first place, to get cli's refusal.
+fn first_mistyped_option(words: [Str]) -> cli.Error? {
+  var is_value = false
+  for word in words[..words.find("--") else words.size] {
+    is_option = word.starts_with("--") and not is_value
+    is_value = is_option and not word.has('=')  // Every option but --help takes a value.
+    if not is_option { continue }
+
+    _ = cli.parse<Options>("whysum", [word, "FILE", "A", "B"]) catch e {
+      if e.reason is :unknown_option | :unexpected_value { return e }
+    }
+  }
+
+  none
+}
+
+fn read_options(words: [Str]) -> Options {
+  claim if succeeds {
+    last cli.parse<Options> returned parsed and identical(result, parsed)
+  }
+
+  mistyped = first_mistyped_option(words)
+  options = cli.parse<Options>("whysum", words) catch e {
+    fail if e.reason is :help { e } else { mistyped else e }
+  }
+
+  if mistyped is some(refusal) { fail refusal }
+  options
+}
+
 fn main() -> u8 {
   // A run that has a report, and exits with 0, has printed that report and nothing else.
   claim if result == 0 {
@@ -217,7 +248,7 @@ fn main() -> u8 {
   // After cli.read, the limits would allow only the operands that are declared as files.
   arguments = Env.args()
   words = arguments.map(argument => argument[..])
-  options = cli.parse<Options>("whysum", words) catch e { return cli.report(e) }
+  options = read_options(words) catch e { return cli.report(e) }
   text = answer(options, arguments) catch e {
     return io.report(2, "whysum: {system.unquoted_line(e.message)}")
   }

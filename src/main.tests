@@ -1120,3 +1120,33 @@ test "what has two dashes and isn't an option is refused anywhere, just as when 
     }
   })
 }
+
+test "an option's value, an operand after -- and a word with one dash aren't unknown options"
+    with scenarios {
+  with_tool(() => {
+    write_file("--tpye", "1\n")
+    write_file("-x", "1\n")
+    for command in [
+      "tenths 1 2 -- --tpye 1 2",
+      "-- --tpye 1 2 --tpye 1 2",
+      "tenths 1 2 -x -inf 2",
+    ] {
+      expect run_command(command).stdout.starts_with("2 runs of a sum")
+    }
+
+    expect run_command("tenths -- 1 --2") == refusal("result B: \"--2\" isn't a number")
+    expect run_command("tenths 1 2 -tpye f32") == refusal("run 2: needs all of FILE A B")
+    expect run_command("tenths 1 2 --explain=--tpye")
+      == refusal("--explain: \"--tpye\" isn't one of the schemes that were tried")
+    expect run_command("tenths 1 2 --explain --tpye").stderr
+      .starts_with("whysum: --explain needs a value")
+  })
+}
+
+test "the first unknown option is the one that's named, unless help was asked for" with scenarios {
+  with_tool(() => {
+    expect run_command("tenths 1 2 --first --second")
+      == refusal("unknown option --first (see --help)")
+    expect run_command(each("tenths 1 2 --tpye --help", "--tpye -h")) == run_command("--help")
+  })
+}
