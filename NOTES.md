@@ -1,7 +1,11 @@
 # Notes
 
 ## Open questions
-None.
+- Should zeros at a result's end never count when two runs are compared? Digits are counted as the warning
+  does, so zeros that are a float's own are believed. A printer that rounds 1234567890123456 to 15 digits and
+  fills up with a zero gives 1234567890123460, which is also another float under `%.17g`, and so the two
+  are called different. `%e`, `%f` and `%g` never pad like that. Not counting such zeros would hide a real
+  difference, as between 500 and 501, so for now they count.
 
 ## Rules that must always hold
 1. A scheme is listed as matching a machine just when it was tried and gives every bit of each of that
@@ -16,6 +20,7 @@ None.
    the table is the one that went into the total.
 7. I'm told that no fixed order explains two runs only when they really have the same inputs and
    different results. One float, correctly rounded to different lengths, is never called two results.
+   For one that's then padded with zeros, see the open question.
 8. Each replay that `--explain` adds, and no other, has exactly one of the four "It matches" lines, directly
    under its heading. It names a machine just when the scheme is in that machine's list, by rule 1.
 9. Only an argument in a FILE's place is ever opened, and never a result or an option's value.
