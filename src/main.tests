@@ -2,7 +2,7 @@
 import system { FakeDisk, FakeEnv, FakeLog, FakeStdin, FakeStdout }
 import server/scenarios { CommandResult, run_command, start_command, write_file }
 
-fn with_tool(scene: fn()) {
+pub fn with_tool(scene: fn()) {
   files = [("tenths", "0.1\n0.2\n0.3\n"), ("dot", "0.1 0.1\n-0.1 0.1\n")]
   scenarios.run(main, autostart: false, files: files.map(x => (x.0, x.1.bytes)), scene)
 }
@@ -203,6 +203,8 @@ test "a count far beyond the input is refused, and not skipped" with scenarios {
         == refusal("{option}: can't be more than 1024 for this input")
     }
 
+    expect run_command("- 3 3 {option} 1025", input: "1\n2\n")
+      == refusal("{option}: can't be more than 1024 for this input")
     expect run_command("- 1 2 {option} 1201", input: "1\n".repeat(600))
       == refusal("{option}: can't be more than 1200 for this input")
   })
@@ -213,9 +215,13 @@ test "bad input is refused, with its place" with scenarios {
     expect run_command("x 1 2") == refusal("\"x\": no such file or folder")
     expect run_command("- 1 2", input: "# nothing\n") == refusal("the input has no numbers")
     expect run_command("- 1 2", input: "1\n\n1,5\n") == refusal("line 3: \"1,5\" isn't a number")
+    expect run_command("- 1 1", input: "# x y\n1 2\n\n3\n")
+      == refusal("line 4: every line needs as many numbers as the first")
     expect run_command("tenths 1 two") == refusal("result B: \"two\" isn't a number")
     expect run_command("tenths 0.6000000000000001 0.6 --type f32")
       == refusal("result A: \"0.6000000000000001\" isn't a value of the type, so check --type")
+    expect run_command("--type f32 - 0.3 0.30000000000000004", input: "0.1\n0.2\n")
+      == refusal("result B: \"0.30000000000000004\" isn't a value of the type, so check --type")
     expect run_command(each("tenths 1", "tenths 1 2 --lanes 1", "tenths 1 2 --type f16")).exit_code
       == 2
     expect run_command("tenths 1 2 --explain sequential+fma")
@@ -928,6 +934,46 @@ test "a short result still differs from one that's a unit of its last digit away
           pairwise-blocked          1 of 2     run 2
           lanes2-halves-scalar      1 of 2     run 2
           lanes2-halves-masked      1 of 2     run 2
+
+        """,
+    }
+  })
+}
+
+test "zeros at a result's end count if they're its float's own, and 0.6 and 0.7 don't differ"
+    with scenarios {
+  with_tool(() => {
+    write_file("--in", "1234567890123000\n456\n")
+    arguments = "--top 0 -- --in 1234567890123456 0.6 --in 1234567890123460 0.7"
+    expect run_command(arguments) == CommandResult {
+      exit_code: 0,
+      stdout: """
+        2 runs of a sum in f64, replayed under 9 schemes.
+
+          run  terms  match A  left  match B  left  file
+            1      2        9     9        0     0  --in
+            2      2        0     0        0     0  --in
+
+        Run 1: The inputs have at most 13 of 17 significant digits. If printing cut them short, a match is only luck.
+        Run 1: A has only 16 of 17 significant digits. If printing cut it short, these aren't the machine's bits.
+        Run 1: B has only 1 of 17 significant digits. If printing cut it short, these aren't the machine's bits.
+        Run 2: The inputs have at most 13 of 17 significant digits. If printing cut them short, a match is only luck.
+        Run 2: A has only 16 of 17 significant digits. If printing cut it short, these aren't the machine's bits.
+        Run 2: B has only 1 of 17 significant digits. If printing cut it short, these aren't the machine's bits.
+
+        A, over 2 runs: no scheme matches every run.
+        Runs 1 and 2 have the same inputs and different results, so no fixed order explains them.
+        Threads that add their totals as they finish can do that.
+
+          closest, but not a match  agrees in  first miss
+          sequential                1 of 2     run 2
+          backward                  1 of 2     run 2
+          pairwise-topdown          1 of 2     run 2
+          pairwise-bottomup         1 of 2     run 2
+          pairwise-blocked          1 of 2     run 2
+
+        B, over 2 runs: no scheme matches every run.
+        Check the inputs, and try the machine's own --lanes and --threads.
 
         """,
     }
