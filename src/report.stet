@@ -12,12 +12,10 @@ import ./show
 import ./terms { Terms }
 import ./total
 import ./verdict { Listed, is_verdict }
+import ./warnings
 
 // Errors are shown to this many digits, and the exact total to this many more than a float has.
 const error_digits = 4
-
-// Inputs with fewer digits than this are taken to be whole. It's the number that C's %g prints.
-const fewest_cut_digits = 6
 
 const luck_caveat = "\nOn one run, a calculation that isn't replayed often matches by luck. Add runs of other lengths.\n"
 
@@ -90,8 +88,7 @@ fn introduction(question: Question, scheme_count: Size, exact_total: big.Integer
     "A {terms.kind()} of {terms.count().with_noun("term", "terms")} in {terms.format.name}, "
   out.add("replayed under {scheme_count.with_commas()} schemes.\n\n")
   out.add(overview(terms.format, a.value, b.value, exact_total))
-  out.add(inputs_warning(terms, ""))
-  out + digits_warning(terms.format, "A", a) + digits_warning(terms.format, "B", b)
+  out + warnings.write(:only, terms, a, b)
 }
 
 fn section(
@@ -205,20 +202,6 @@ fn difference(format: Format, a: Float, b: Float) -> Text {
   steps = search.steps_apart(format, a, b)
   if steps == 0 { return "differ only in the sign of zero" }
   "are {steps.text().with_commas()} {if steps == 1 { "ulp" } else { "ulps" }} apart"
-}
-
-// `prefix` names the run, as in "Run 2: ". It's empty if there's only one.
-pub fn inputs_warning(terms: Terms, prefix: Str) -> Text {
-  if not (fewest_cut_digits <= terms.most_digits < terms.format.digits) { return "" }
-
-  "{prefix}The inputs have at most {terms.most_digits} of {terms.format.digits} significant digits. "
-    + "If printing cut them short, a match is only luck.\n"
-}
-
-pub fn digits_warning(format: Format, label: Str, reported: Reported) -> Text {
-  count = reported.few_digits() else return ""
-  "{label} has only {count} of {format.digits} significant digits. If printing cut it short, "
-    + "these aren't the machine's bits.\n"
 }
 
 // Returns the replay whose errors are shown for a finding, and the words that say why.

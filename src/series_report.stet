@@ -5,6 +5,7 @@ import ./scheme { Scheme }
 import ./search { Trial }
 import ./series { Run, Score, Series, Side }
 import ./verdict { Listed }
+import ./warnings
 
 // `top` is how many additions to show for each replay. `asked_for` has the trials of run 1 that the
 // user wants explained.
@@ -54,12 +55,7 @@ fn counts(scores: [Score], index: Int) -> (Text, Text) {
 fn digits_warnings(runs: [Run]) -> Text {
   var out = ""
   for index, run in runs {
-    prefix = "Run {index + 1}: "
-    out.add(report.inputs_warning(run.terms, prefix))
-    for side in Side.all {
-      reported = run.reported(side) else continue
-      out.add(report.digits_warning(run.terms.format, prefix + side.label, reported))
-    }
+    out.add(warnings.write(:one_of_several(index), run.terms, run.a, run.b))
   }
 
   if out.is_empty() { "" } else { "\n{out}" }
