@@ -1,6 +1,5 @@
 // Writes what was found.
 import big
-import unicode { Align }
 import ./float { Float, Format }
 import ./number { Reported }
 import ./audit { Audit, Overflow }
@@ -14,8 +13,8 @@ import ./total
 import ./verdict { Listed, is_verdict }
 import ./warnings
 
-// Errors are shown to this many digits, and the exact total to this many more than a float has.
-const error_digits = 4
+// The exact total is shown to this many more digits than a float needs.
+const extra_total_digits = 4
 
 const luck_caveat = "\nOn one run, a calculation that isn't replayed often matches by luck. Add runs of other lengths.\n"
 
@@ -181,7 +180,12 @@ fn asked_reason(format: Format, trial: Trial) -> Text {
 fn overview(format: Format, a: Float, b: Float, exact_total: big.Integer) -> Text {
   var rows: List<List<Text>> = [["", "value", "bits", "exact total - value"]]
   for (label, x) in [("A", a), ("B", b)] {
-    shortfall = if format.is_finite(x) { signed(exact_total.sub(grains(format, x))) } else { "" }
+    shortfall = if format.is_finite(x) {
+      show.error(exact_total.sub(grains(format, x)))
+    } else {
+      ""
+    }
+
     rows.push([
       label,
       show.number(format, x),
@@ -190,8 +194,8 @@ fn overview(format: Format, a: Float, b: Float, exact_total: big.Integer) -> Tex
     ])
   }
 
-  rows.push(["exact total", show.amount(exact_total, format.digits + error_digits)])
-  indented_table(rows, []) + "\nA and B {difference(format, a, b)}.\n"
+  rows.push(["exact total", show.amount(exact_total, format.digits + extra_total_digits)])
+  show.indented_table(rows, []) + "\nA and B {difference(format, a, b)}.\n"
 }
 
 fn difference(format: Format, a: Float, b: Float) -> Text {
@@ -247,11 +251,11 @@ fn errors(terms: Terms, top: Size, trial: Trial, exact_total: big.Integer) -> Te
     panic("a replay's result and errors don't add up to the exact total")
   }
 
-  var out = "  It lost {signed(lost)} against the exact total: "
-  out.add("{signed(record.lost_in_additions)} in ")
+  var out = "  It lost {show.error(lost)} against the exact total: "
+  out.add("{show.error(record.lost_in_additions)} in ")
   out.add(record.rounded_additions.with_noun("rounded addition", "rounded additions"))
   if terms.is_dot_product() and not trial.scheme.is_fused {
-    out.add(", {signed(record.lost_in_products)} in products")
+    out.add(", {show.error(record.lost_in_products)} in products")
   }
 
   "{out}.\n{loss_table(format, record)}"
@@ -271,11 +275,11 @@ fn loss_table(format: Format, record: Audit) -> Text {
 
   var rows: List<List<Text>> = [["lost most", "by adding", "to", "which gave"]]
   for loss in record.worst {
-    lost = signed(total.grains_in(loss.lost))
+    lost = show.error(total.grains_in(loss.lost))
     rows.push([lost, span_text(loss.right), span_text(loss.left), show.number(format, loss.result)])
   }
 
-  "\n" + indented_table(rows, [:right])
+  "\n" + show.indented_table(rows, [:right])
 }
 
 fn span_text(span: Span) -> Text {
@@ -286,12 +290,4 @@ fn span_text(span: Span) -> Text {
   if span.count == span.last - span.first + 1 { range } else { "{span.count} of {range}" }
 }
 
-pub fn indented_table(rows: [List<Text>], alignments: [Align]) -> Text {
-  unicode.format_table(rows, alignments).lines().map(line => "  {line.trim_end()}\n").join("")
-}
-
 fn grains(format: Format, x: Float) -> big.Integer { total.grains_of(format.unpack(x)) }
-
-fn signed(amount: big.Integer) -> Text {
-  (if amount.sign() > 0 { "+" } else { "" }) + show.amount(amount, error_digits)
-}

@@ -4,6 +4,7 @@ import ./report
 import ./scheme { Scheme }
 import ./search { Trial }
 import ./series { Run, Score, Series, Side }
+import ./show
 import ./verdict { Listed }
 import ./warnings
 
@@ -40,7 +41,7 @@ fn run_table(weighed: Series) -> Text {
     rows.push(["{index + 1}", terms, match_a, left_a, match_b, left_b, run.file])
   }
 
-  report.indented_table(rows, [:right, :right, :right, :right, :right, :right])
+  show.indented_table(rows, [:right, :right, :right, :right, :right, :right])
 }
 
 // Returns how many schemes match one run, and how many match it and all those before it.
@@ -155,7 +156,7 @@ fn closest_table(closest: [Score], run_count: Size) -> Text {
     rows.push([score.scheme.name(), share, "run {miss + 1}"])
   }
 
-  "\n" + report.indented_table(rows, [])
+  "\n" + show.indented_table(rows, [])
 }
 
 fn explanations_asked_for(weighed: Series, top: Size, trials: [Trial]) -> Text {

@@ -1,5 +1,6 @@
-// Writes exact amounts and floats as text.
+// Writes exact amounts, floats and tables as text.
 import big
+import unicode { Align }
 import ./exact { grain_exponent }
 import ./float { Float, Format }
 import ./total
@@ -48,6 +49,13 @@ fn with_point(digits: Str, whole_count: Int) -> Text {
   "{digits[..whole_count]}.{digits[whole_count..]}"
 }
 
+const error_digits = 4
+
+// Writes a rounding error in grains, with a sign unless it's zero.
+pub fn error(grains: big.Integer) -> Text {
+  (if grains.sign() > 0 { "+" } else { "" }) + amount(grains, error_digits)
+}
+
 // Writes a float with enough digits to tell it from every other.
 pub fn number(format: Format, x: Float) -> Text {
   if format.is_nan(x) { return "nan" }
@@ -58,3 +66,7 @@ pub fn number(format: Format, x: Float) -> Text {
 }
 
 pub fn bits(format: Format, x: Float) -> Text { "0x{x.bits.hex(format.width / 4)}" }
+
+pub fn indented_table(rows: [List<Text>], alignments: [Align]) -> Text {
+  unicode.format_table(rows, alignments).lines().map(line => "  {line.trim_end()}\n").join("")
+}
