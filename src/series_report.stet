@@ -1,27 +1,29 @@
 // Writes what was found in two or more runs.
-import ./audit
-import ./report
+import ./explain { Explainer }
 import ./scheme { Scheme }
 import ./search { Trial }
 import ./series { Run, Score, Series, Side }
 import ./show
 import ./verdict { Listed }
 import ./warnings
+import ./which_run { WhichRun }
 
 // `top` is how many additions to show for each replay. `asked_for` has the trials of run 1 that the
 // user wants explained.
 pub fn write(weighed: Series, top: Size, asked_for: [Trial]) -> Text {
   // Each machine gets its own section.
+  spec first_run = Explainer(:one_of_several(0), weighed.runs[0].terms, top)
   claim result.bytes
     == introduction(weighed).bytes
       + section(weighed, :a, top).bytes
       + section(weighed, :b, top).bytes
-      + explanations_asked_for(weighed, top, asked_for).bytes
+      + first_run.all_asked_for(asked_for, listed_for(weighed)).bytes
 
+  explainer = Explainer(:one_of_several(0), weighed.runs[0].terms, top)
   introduction(weighed)
     + section(weighed, :a, top)
     + section(weighed, :b, top)
-    + explanations_asked_for(weighed, top, asked_for)
+    + explainer.all_asked_for(asked_for, listed_for(weighed))
 }
 
 fn introduction(weighed: Series) -> Text {
@@ -88,13 +90,8 @@ fn section(weighed: Series, side: Side, top: Size) -> Text {
 spec fn shows_matches(text: [u8], matches: [Scheme]) -> Bool {
   first = matches.first() else return false
   any end in 0..text.size {
-    verdict.is_list(text[..end], matches) and any run: Int {
-      report.presents_match(
-        text[end..],
-        first,
-        " on run ".bytes + signed_decimal(run),
-        matches.size,
-      )
+    verdict.is_list(text[..end], matches) and any run: WhichRun {
+      run != :only and explain.presents_match(text[end..], first, run, matches.size)
     }
   }
 }
@@ -106,10 +103,8 @@ fn match_list(runs: [Run], side: Side, matches: [Scheme], top: Size) -> Text {
   for index, run in runs {
     reported = run.reported(side) else continue
     trial = Trial { scheme: matches[0], result: reported.value }
-    reason = report.match_reason(matches.size)
-    exact_total = audit.exact_total(run.terms)
-    return verdict.list(matches)
-      + report.explanation(run.terms, top, trial, " on run {index + 1}", reason, exact_total)
+    explainer = Explainer(:one_of_several(index), run.terms, top)
+    return verdict.list(matches) + explainer.first_match(trial, matches.size)
   }
 
   panic("a machine that has a match has a result")
@@ -157,17 +152,6 @@ fn closest_table(closest: [Score], run_count: Size) -> Text {
   }
 
   "\n" + show.indented_table(rows, [])
-}
-
-fn explanations_asked_for(weighed: Series, top: Size, trials: [Trial]) -> Text {
-  spec first = weighed.runs[0].terms
-  spec sum = audit.exact_total(first)
-  claim result
-    == report.explanations_asked_for(first, top, trials, listed_for(weighed), " on run 1", sum)
-
-  terms = weighed.runs[0].terms
-  listed = listed_for(weighed)
-  report.explanations_asked_for(terms, top, trials, listed, " on run 1", audit.exact_total(terms))
 }
 
 // Run 1 is the one that's replayed, but a scheme has to match all of a machine's runs.

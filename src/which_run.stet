@@ -10,3 +10,11 @@ pub fn WhichRun.line_start(self) -> Text {
     :one_of_several(index) => "Run {index + 1}: "
   }
 }
+
+// Returns the words that follow a scheme's name in the heading of its replay on the run.
+pub fn WhichRun.after_scheme(self) -> Text {
+  match self {
+    :only => ""
+    :one_of_several(index) => " on run {index + 1}"
+  }
+}
