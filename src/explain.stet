@@ -1,14 +1,14 @@
 // Writes a replay for a report: a heading that says why it's shown, and then what it lost.
 import big
 import ./audit { Audit, Overflow }
-import ./float { Format }
+import ./float { Float, Format }
 import ./loss { Span }
 import ./scheme { Scheme }
 import ./search { Trial }
 import ./show
 import ./terms { Terms }
 import ./total
-import ./verdict { Listed }
+import ./verdict
 import ./which_run { WhichRun }
 
 // Explains replays of one run. `top` is how many additions to show for each.
@@ -26,12 +26,13 @@ pub fn Explainer.new(run: WhichRun, terms: Terms, top: Size) -> Explainer {
   Explainer { run, terms, exact_total: audit.exact_total(terms), top }
 }
 
-// Explains the first of the `match_count` schemes that match a machine.
-pub fn Explainer.first_match(self, trial: Trial, match_count: Size) -> Text {
-  claim presents_match(result.bytes, trial.scheme, @run, match_count)
+// Explains the first of the schemes that give a machine's result.
+pub fn Explainer.first_match(self, reported: Float, matches: [Scheme]) -> Text {
+  proved require not matches.is_empty()
+  claim presents_match(result.bytes, matches, @run)
 
-  reason = if match_count == 1 { "the one match" } else { "the first match, only as an example" }
-  @heading(trial.scheme, reason) + @errors(trial)
+  reason = if matches.size == 1 { "the one match" } else { "the first match, only as an example" }
+  @heading(matches[0], reason) + @errors(Trial { scheme: matches[0], result: reported })
 }
 
 // Explains the replay that came nearest to a result that has no match.
@@ -43,26 +44,31 @@ pub fn Explainer.near_miss(self, trial: Trial) -> Text {
 }
 
 // Explains each trial that --explain asked for.
-pub fn Explainer.all_asked_for(self, trials: [Trial], listed: Listed) -> Text {
-  claim result.bytes == trials.flat_map(trial => @on_request(trial, listed).bytes)
+pub fn Explainer.all_asked_for(
+  self,
+  trials: [Trial],
+  matches_a: [Scheme],
+  matches_b: [Scheme],
+) -> Text {
+  claim result.bytes == trials.flat_map(trial => @on_request(trial, matches_a, matches_b).bytes)
 
   var out = ""
-  for trial in trials { out.add(@on_request(trial, listed)) }
+  for trial in trials { out.add(@on_request(trial, matches_a, matches_b)) }
 
   out
 }
 
-fn Explainer.on_request(self, trial: Trial, listed: Listed) -> Text {
+fn Explainer.on_request(self, trial: Trial, matches_a: [Scheme], matches_b: [Scheme]) -> Text {
   claim is_replay_of(result.bytes, trial.scheme, @run, "as asked".bytes)
 
   // Between the heading and the errors is one line, which names just the machines that list it.
   claim result.bytes
     == @heading(trial.scheme, request_reason(@terms.format, trial)).bytes
-      + verdict.match_line_for(listed.a.has(trial.scheme), listed.b.has(trial.scheme))
+      + verdict.match_line_for(matches_a.has(trial.scheme), matches_b.has(trial.scheme))
       + @errors(trial).bytes
 
   @heading(trial.scheme, request_reason(@terms.format, trial))
-    + listed.match_line(trial.scheme)
+    + verdict.match_line(trial.scheme, matches_a, matches_b)
     + @errors(trial)
 }
 
@@ -71,8 +77,9 @@ fn request_reason(format: Format, trial: Trial) -> Text {
 }
 
 // Whether the text starts with a heading that calls the first of several matches only an example.
-pub spec fn presents_match(text: [u8], first: Scheme, run: WhichRun, match_count: Int) -> Bool {
-  reason = if match_count == 1 { "the one match" } else { "the first match, only as an example" }
+pub spec fn presents_match(text: [u8], matches: [Scheme], run: WhichRun) -> Bool {
+  first = matches.first() else return false
+  reason = if matches.size == 1 { "the one match" } else { "the first match, only as an example" }
   is_replay_of(text, first, run, reason.bytes + ")\n".bytes)
 }
 

@@ -4,11 +4,12 @@ import ./float { Float, Format }
 import ./number { Reported }
 import ./explain { Explainer }
 import ./ideal
-import ./search { Finding, Trial }
+import ./scheme { Scheme }
+import ./search { Trial }
 import ./show
 import ./terms { Terms }
 import ./total
-import ./verdict { Listed, is_verdict }
+import ./verdict { is_verdict }
 import ./warnings
 
 // The exact total is shown to this many more digits than a float needs.
@@ -28,11 +29,13 @@ pub fn write(question: Question, trials: [Trial], asked_for: [Trial]) -> Text {
 
   // Each result gets its own section, under its own label.
   spec shown = Explainer(:only, question.terms, question.top)
+  spec found_a = search.find_matches(question.terms.format, trials, question.a.value)
+  spec found_b = search.find_matches(question.terms.format, trials, question.b.value)
   spec sections = if question.a.value == question.b.value {
-    section(shown, trials, "A and B", question.a.value).bytes
+    section(shown, trials, "A and B", question.a.value, found_a).bytes
   } else {
-    section(shown, trials, "A", question.a.value).bytes
-      + section(shown, trials, "B", question.b.value).bytes
+    section(shown, trials, "A", question.a.value, found_a).bytes
+      + section(shown, trials, "B", question.b.value, found_b).bytes
   }
 
   // The caveat about luck comes last, just when a scheme matches either result.
@@ -42,34 +45,23 @@ pub fn write(question: Question, trials: [Trial], asked_for: [Trial]) -> Text {
   claim result.bytes
     == introduction(question, trials.size, shown.exact_total).bytes
       + sections
-      + shown.all_asked_for(asked_for, listed_for(question, trials)).bytes
+      + shown.all_asked_for(asked_for, found_a, found_b).bytes
       + (if has_match { luck_caveat } else { "" }).bytes
 
   (a, b) = (question.a.value, question.b.value)
+  matches_a = search.find_matches(question.terms.format, trials, a)
+  matches_b = search.find_matches(question.terms.format, trials, b)
   explainer = Explainer(:only, question.terms, question.top)
   var out = introduction(question, trials.size, explainer.exact_total)
   if a == b {
-    out.add(section(explainer, trials, "A and B", a))
+    out.add(section(explainer, trials, "A and B", a, matches_a))
   } else {
-    out.add(section(explainer, trials, "A", a))
-    out.add(section(explainer, trials, "B", b))
+    out.add(section(explainer, trials, "A", a, matches_a))
+    out.add(section(explainer, trials, "B", b, matches_b))
   }
 
-  listed = listed_for(question, trials)
-  out.add(explainer.all_asked_for(asked_for, listed))
-  if listed.a.is_empty() and listed.b.is_empty() { out } else { out + luck_caveat }
-}
-
-fn listed_for(question: Question, trials: [Trial]) -> Listed {
-  spec format = question.terms.format
-  claim result.a == search.matching(format, trials, question.a.value).map(trial => trial.scheme)
-  claim result.b == search.matching(format, trials, question.b.value).map(trial => trial.scheme)
-
-  Question { terms, a, b, .. } = question
-  Listed {
-    a: search.find_matches(terms.format, trials, a.value).map(trial => trial.scheme),
-    b: search.find_matches(terms.format, trials, b.value).map(trial => trial.scheme),
-  }
+  out.add(explainer.all_asked_for(asked_for, matches_a, matches_b))
+  if matches_a.is_empty() and matches_b.is_empty() { out } else { out + luck_caveat }
 }
 
 fn introduction(question: Question, scheme_count: Size, exact_total: big.Integer) -> Text {
@@ -81,11 +73,17 @@ fn introduction(question: Question, scheme_count: Size, exact_total: big.Integer
   out + warnings.write(:only, terms, a, b)
 }
 
-fn section(explainer: Explainer, trials: [Trial], label: Str, reported: Float) -> Text {
+fn section(
+  explainer: Explainer,
+  trials: [Trial],
+  label: Str,
+  reported: Float,
+  matches: [Scheme],
+) -> Text {
   proved require explainer.run == :only
+  proved require matches == search.matching(explainer.terms.format, trials, reported)
 
-  // After its label comes the verdict on just the trials that match, and then a replay.
-  spec matches = search.matching(explainer.terms.format, trials, reported)
+  // After its label comes the verdict on just the schemes that match, and then a replay.
   spec start = label.size + 3
   claim result.starts_with("\n{label}: ")
   claim any end in start..result.size {
@@ -93,12 +91,11 @@ fn section(explainer: Explainer, trials: [Trial], label: Str, reported: Float) -
   }
 
   format = explainer.terms.format
-  finding = search.find(format, trials, reported)
-  opening = "\n{label}: {verdict.write(format, finding, reported)}"
-  replay = match finding {
-    :ambiguous(several) => explainer.first_match(several[0], several.size)
-    :lone(trial) => explainer.first_match(trial, 1)
-    :unmatched(nearest) => explainer.near_miss(nearest)
+  opening = "\n{label}: {verdict.write(format, reported, matches)}"
+  replay = if matches.is_empty() {
+    explainer.near_miss(search.find_nearest(format, trials, reported))
+  } else {
+    explainer.first_match(reported, matches)
   }
 
   spec whole = opening.bytes + replay.bytes
@@ -109,9 +106,9 @@ fn section(explainer: Explainer, trials: [Trial], label: Str, reported: Float) -
 
 // Whether the text starts with a replay's heading, which calls one of several matches only an
 // example, and never passes a near miss off as a match.
-spec fn presents_example(text: [u8], matches: [Trial]) -> Bool {
-  first = matches.first() else return explain.presents_near_miss(text, :only)
-  explain.presents_match(text, first.scheme, :only, matches.size)
+spec fn presents_example(text: [u8], matches: [Scheme]) -> Bool {
+  if matches.is_empty() { return explain.presents_near_miss(text, :only) }
+  explain.presents_match(text, matches, :only)
 }
 
 fn overview(format: Format, a: Float, b: Float, exact_total: big.Integer) -> Text {

@@ -10,9 +10,6 @@ import ./total
 
 pub data Trial { scheme: Scheme, result: Float }
 
-// What the trials say about one result. No case names a cause: even a lone match may be luck.
-pub type Finding = unmatched(nearest: Trial) | lone(Trial) | ambiguous(List<Trial>)
-
 // A machine that only works out results.
 type Calculator { terms: read Terms, is_fused: Bool }
 
@@ -59,28 +56,23 @@ pub fn try_all(terms: Terms, schemes: [Scheme]) -> List<Trial> {
   parallel.map(schemes, scheme => Trial { scheme, result: result_of(terms, scheme) })
 }
 
-pub spec fn listed(finding: Finding) -> [Trial] {
-  match finding {
-    :unmatched(_) => []
-    :lone(trial) => [trial]
-    :ambiguous(trials) => trials
-  }
-}
-
-// The trials that give every bit of the reported result. A NaN never matches, since its bits depend
-// on the processor and not on the order of the sum.
-pub spec fn matching(format: Format, trials: [Trial], reported: Float) -> [Trial] {
+// The schemes that give every bit of the reported result. A NaN never matches, since its bits
+// depend on the processor and not on the order of the sum.
+pub spec fn matching(format: Format, trials: [Trial], reported: Float) -> [Scheme] {
   if format.is_nan(reported) {
     []
   } else {
-    trials.filter(trial => trial.result.bits == reported.bits)
+    trials.filter(trial => trial.result.bits == reported.bits).map(trial => trial.scheme)
   }
 }
 
-pub fn find_matches(format: Format, trials: [Trial], reported: Float) -> List<Trial> {
+pub fn find_matches(format: Format, trials: [Trial], reported: Float) -> List<Scheme> {
+  // A scheme is listed only when every bit agrees, and none that agrees is left out.
+  claim every scheme in result { trials.has(Trial { scheme, result: reported }) }
   claim result == matching(format, trials, reported)
 
-  if format.is_nan(reported) { [] } else { trials.filter(trial => trial.result == reported) }
+  if format.is_nan(reported) { return [] }
+  trials.filter(trial => trial.result == reported).map(trial => trial.scheme)
 }
 
 // Whether the trial's result is finite and as near in value as any other that is.
@@ -94,31 +86,21 @@ spec fn is_nearest(format: Format, trial: Trial, trials: [Trial], reported: Floa
   }
 }
 
-pub fn find(format: Format, trials: [Trial], reported: Float) -> Finding {
+// Returns the trial to offer for a result that has no match. The first of equals is taken.
+pub fn find_nearest(format: Format, trials: [Trial], reported: Float) -> Trial {
   require not trials.is_empty()
 
-  // A scheme is listed only when every bit agrees, and none that agrees is left out.
-  claim every trial in listed(result) { trial.result.bits == reported.bits and trials.has(trial) }
-  claim listed(result) == matching(format, trials, reported)
-
-  // If several schemes match, none is singled out.
-  claim (result is :ambiguous(_)) == (listed(result).size > 1)
-
-  // If none matches a finite result, no replay came nearer to it than the one that's offered.
-  claim if result is :unmatched(trial) and format.is_finite(reported) {
-    trials.has(trial) and is_nearest(format, trial, trials, reported)
+  // No replay came nearer to a finite result than the one that's offered.
+  claim if format.is_finite(reported) {
+    trials.has(result) and is_nearest(format, result, trials, reported)
   }
-
-  matches = find_matches(format, trials, reported)
-  if matches.size > 1 { return :ambiguous(matches) }
-  if matches.size == 1 { return :lone(matches[0]) }
 
   var nearest = trials[0]
   for trial in trials {
     if is_nearer(format, trial.result, nearest.result, reported) { nearest = trial }
   }
 
-  :unmatched(nearest)
+  nearest
 }
 
 // Whether x is nearer to the target than y is. Floats crowd around zero, so counting steps is only

@@ -47,34 +47,47 @@ test "every scheme gives the bits that the processor does" (
   }
 }
 
-fn finding(input: Str, reported: F64) -> Finding {
+fn trials_of(input: Str) -> List<Trial> {
   schemes = [
     Scheme { order: :sequential },
     Scheme { order: :backward },
     Scheme { order: :pairwise(:topdown) },
   ]
-  find(:f64, try_all(terms_of(:f64, input), schemes), from_hardware(:f64, reported))
+  try_all(terms_of(:f64, input), schemes)
+}
+
+fn match_names(input: Str, reported: F64) -> Text {
+  matches = find_matches(:f64, trials_of(input), from_hardware(:f64, reported))
+  matches.map(scheme => scheme.name()).join(" ")
+}
+
+fn nearest_to(input: Str, reported: F64) -> Trial {
+  find_nearest(:f64, trials_of(input), from_hardware(:f64, reported))
 }
 
 test "one match, several, or none" {
   input = "0.1\n0.2\n0.3"
-  expect finding(input, 0.6000000000000001) is :lone(trial) and trial.scheme.order == :sequential
-  expect finding(input, 0.6) is :ambiguous(trials) and trials.size == 2
-  expect finding(input, 0.5999999999999999) is :unmatched(near) and near.scheme.order == :backward
+  expect match_names(input, 0.6000000000000001) == "sequential"
+  expect match_names(input, 0.6) == "backward pairwise-topdown"
+  expect match_names(input, 0.5999999999999999) == ""
+  expect nearest_to(input, 0.5999999999999999).scheme.order == :backward
 }
 
 test "the sign of zero is a bit like any other" {
-  expect finding("1\n-1", 0.0) is :ambiguous(_)
-  expect finding("1\n-1", -0.0) is :unmatched(_)
+  expect match_names("1\n-1", 0.0) == "sequential backward pairwise-topdown"
+  expect match_names("1\n-1", -0.0) == ""
 }
 
 test "an infinity can match, but a NaN can't" {
   input = "1e308\n1e308\n-1e308\n-1e308"
-  expect finding(input, F64.infinity()) is :lone(trial) and trial.scheme.order == :sequential
-  expect finding(input, F64.nan()) is :unmatched(near) and Format.f64.is_nan(near.result)
+  expect match_names(input, F64.infinity()) == "sequential"
+  expect match_names(input, F64.nan()) == ""
+  expect Format.f64.is_nan(nearest_to(input, F64.nan()).result)
 }
 
 test "the nearest replay is nearest in value, though floats crowd around zero" {
   // The replays give 1 and 0.
-  expect finding("1e17\n3\n-1e17\n1", 0.001) is :unmatched(near) and near.result == float.zero
+  input = "1e17\n3\n-1e17\n1"
+  expect match_names(input, 0.001) == ""
+  expect nearest_to(input, 0.001).result == float.zero
 }

@@ -4,26 +4,30 @@ import ./scheme { Scheme }
 import ./search { Trial }
 import ./series { Run, Score, Series, Side }
 import ./show
-import ./verdict { Listed }
+import ./verdict
 import ./warnings
 import ./which_run { WhichRun }
 
 // `top` is how many additions to show for each replay. `asked_for` has the trials of run 1 that the
 // user wants explained.
 pub fn write(weighed: Series, top: Size, asked_for: [Trial]) -> Text {
-  // Each machine gets its own section.
+  // Each machine gets its own section. Run 1 is the one that's replayed for --explain, but a scheme
+  // has to match all of a machine's runs.
+  spec found_a = weighed.matches(:a)
+  spec found_b = weighed.matches(:b)
   spec first_run = Explainer(:one_of_several(0), weighed.runs[0].terms, top)
   claim result.bytes
     == introduction(weighed).bytes
-      + section(weighed, :a, top).bytes
-      + section(weighed, :b, top).bytes
-      + first_run.all_asked_for(asked_for, listed_for(weighed)).bytes
+      + section(weighed, :a, found_a, top).bytes
+      + section(weighed, :b, found_b, top).bytes
+      + first_run.all_asked_for(asked_for, found_a, found_b).bytes
 
+  (matches_a, matches_b) = (weighed.matches(:a), weighed.matches(:b))
   explainer = Explainer(:one_of_several(0), weighed.runs[0].terms, top)
   introduction(weighed)
-    + section(weighed, :a, top)
-    + section(weighed, :b, top)
-    + explainer.all_asked_for(asked_for, listed_for(weighed))
+    + section(weighed, :a, matches_a, top)
+    + section(weighed, :b, matches_b, top)
+    + explainer.all_asked_for(asked_for, matches_a, matches_b)
 }
 
 fn introduction(weighed: Series) -> Text {
@@ -64,10 +68,11 @@ fn digits_warnings(runs: [Run]) -> Text {
   if out.is_empty() { "" } else { "\n{out}" }
 }
 
-fn section(weighed: Series, side: Side, top: Size) -> Text {
+fn section(weighed: Series, side: Side, matches: [Scheme], top: Size) -> Text {
+  proved require matches == series.matching(weighed.schemes(), weighed.runs, side)
+
   // After the machine's label comes the verdict on just the schemes that match all of its runs.
   spec count = weighed.runs.count(run => run.reported(side) is not none)
-  spec matches = series.matching(weighed.schemes(), weighed.runs, side)
   spec start = "\n{side.label}, over {count.with_noun("run")}: ".bytes
   claim if count == 0 {
     result == "\n{side.label}: no results.\n"
@@ -81,17 +86,15 @@ fn section(weighed: Series, side: Side, top: Size) -> Text {
   if run_count == 0 { return "\n{side.label}: no results.\n" }
 
   opening = "\n{side.label}, over {run_count.with_noun("run")}: "
-  schemes = weighed.matches(side)
-  if schemes.is_empty() { return opening + no_match(weighed, side, run_count) }
-  opening + match_list(weighed.runs, side, schemes, top)
+  if matches.is_empty() { return opening + no_match(weighed, side, run_count) }
+  opening + match_list(weighed.runs, side, matches, top)
 }
 
 // Whether the text lists the matches, and goes on with the heading of the first one's replay.
 spec fn shows_matches(text: [u8], matches: [Scheme]) -> Bool {
-  first = matches.first() else return false
   any end in 0..text.size {
     verdict.is_list(text[..end], matches) and any run: WhichRun {
-      run != :only and explain.presents_match(text[end..], first, run, matches.size)
+      run != :only and explain.presents_match(text[end..], matches, run)
     }
   }
 }
@@ -102,9 +105,8 @@ fn match_list(runs: [Run], side: Side, matches: [Scheme], top: Size) -> Text {
 
   for index, run in runs {
     reported = run.reported(side) else continue
-    trial = Trial { scheme: matches[0], result: reported.value }
     explainer = Explainer(:one_of_several(index), run.terms, top)
-    return verdict.list(matches) + explainer.first_match(trial, matches.size)
+    return verdict.list(matches) + explainer.first_match(reported.value, matches)
   }
 
   panic("a machine that has a match has a result")
@@ -152,12 +154,4 @@ fn closest_table(closest: [Score], run_count: Size) -> Text {
   }
 
   "\n" + show.indented_table(rows, [])
-}
-
-// Run 1 is the one that's replayed, but a scheme has to match all of a machine's runs.
-fn listed_for(weighed: Series) -> Listed {
-  claim result.a == series.matching(weighed.schemes(), weighed.runs, :a)
-  claim result.b == series.matching(weighed.schemes(), weighed.runs, :b)
-
-  Listed { a: weighed.matches(:a), b: weighed.matches(:b) }
 }

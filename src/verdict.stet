@@ -1,16 +1,15 @@
 // Says how many schemes match a result, and names them.
 import ./float { Float, Format }
 import ./scheme { Scheme }
-import ./search { Finding, Trial }
 
 const page_width = 100
 
-pub spec fn is_verdict(text: [u8], matches: [Trial]) -> Bool {
+pub spec fn is_verdict(text: [u8], matches: [Scheme]) -> Bool {
   if matches.is_empty() {
     return text == nan_verdict.bytes or text == no_match_verdict.bytes
   }
 
-  is_list(text, matches.map(trial => trial.scheme))
+  is_list(text, matches)
 }
 
 // Whether the text says how many schemes match, without calling any of them the cause, and then has
@@ -37,15 +36,12 @@ const no_match_verdict: Text =
   "no scheme matches. Check that the inputs are exactly the machine's, and try its own\n"
     + "--lanes and --threads. Threads that add their totals as they finish aren't replayed.\n"
 
-pub fn write(format: Format, finding: Finding, reported: Float) -> Text {
-  proved require if finding is :ambiguous(trials) { trials.size > 1 }
-  claim is_verdict(result.bytes, search.listed(finding))
+// Returns the verdict on a single run's result.
+pub fn write(format: Format, reported: Float, matches: [Scheme]) -> Text {
+  claim is_verdict(result.bytes, matches)
 
-  match finding {
-    :ambiguous(trials) => list(trials.map(trial => trial.scheme))
-    :lone(trial) => list([trial.scheme])
-    :unmatched(_) => if format.is_nan(reported) { nan_verdict } else { no_match_verdict }
-  }
+  if not matches.is_empty() { return list(matches) }
+  if format.is_nan(reported) { nan_verdict } else { no_match_verdict }
 }
 
 pub fn list(matches: [Scheme]) -> Text {
@@ -60,23 +56,21 @@ pub fn list(matches: [Scheme]) -> Text {
   }
 }
 
-// The schemes that are listed as matching each machine.
-pub data Listed { a: List<Scheme>, b: List<Scheme> }
-
-pub spec fn match_line_for(matches_a: Bool, matches_b: Bool) -> [u8] {
-  machines = if matches_a == matches_b {
-    if matches_a { "A and B" } else { "neither A nor B" }
+pub spec fn match_line_for(is_in_a: Bool, is_in_b: Bool) -> [u8] {
+  machines = if is_in_a == is_in_b {
+    if is_in_a { "A and B" } else { "neither A nor B" }
   } else {
-    if matches_a { "A" } else { "B" }
+    if is_in_a { "A" } else { "B" }
   }
 
   "  It matches ".bytes + machines.bytes + ".\n".bytes
 }
 
-pub fn Listed.match_line(self, asked: Scheme) -> Text {
-  claim result.bytes == match_line_for(@a.has(asked), @b.has(asked))
+// Says which machine a scheme matches, given each machine's matches.
+pub fn match_line(asked: Scheme, matches_a: [Scheme], matches_b: [Scheme]) -> Text {
+  claim result.bytes == match_line_for(matches_a.has(asked), matches_b.has(asked))
 
-  match (@a.has(asked), @b.has(asked)) {
+  match (matches_a.has(asked), matches_b.has(asked)) {
     (true, true) => "  It matches A and B.\n"
     (true, false) => "  It matches A.\n"
     (false, true) => "  It matches B.\n"
