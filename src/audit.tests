@@ -1,10 +1,8 @@
 import ./catalog
 import ./float { Format }
-import ./helpers { aligned_units, float_units, from_hardware, terms_of }
+import ./helpers { TermCount, aligned_units, float_units, from_hardware, terms_of }
 import ./scheme { Lanes, Order }
 import ./search
-
-type TermCount = Int where 1 <= it <= 40
 
 fn some_scheme(terms: Terms, choice: u16) -> Scheme {
   schemes = catalog.schemes(catalog.Shape.of(terms), catalog.Known {})

@@ -1,4 +1,4 @@
-import ./helpers { terms_of }
+import ./helpers { TermCount, terms_of }
 
 fn names(format: Format, line: Str, count: Size, known: Known = Known {}) -> List<Text> {
   schemes(Shape.of(terms_of(format, "{line}\n".repeat(count))), known).map(scheme => scheme.name())
@@ -74,8 +74,6 @@ test "a split is skipped only if the threads divide every run evenly" {
   expect not tried.has("threads3-floor-serial/sequential")
   for count in [2, 4, 6, 12] { expect tried.has("threads{count}-floor-serial/sequential") }
 }
-
-type TermCount = Int where 1 <= it <= 70
 
 test "the runs' order doesn't change the schemes, or their order" (
   a: TermCount,

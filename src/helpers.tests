@@ -1,9 +1,20 @@
-// What the tests compare the program with: the processor's own floats, and big integers.
+// The inputs that tests share, and what they compare the program with: the processor's own floats,
+// and big integers.
 import big
 import random
 import ./exact { Aligned, Exact }
 import ./float { Float, Format }
+import ./scheme { Scheme }
 import ./terms { Terms }
+
+pub type TermCount = Int where 1 <= it <= 70
+
+// These are few enough to work out by hand.
+pub const three_schemes: List<Scheme> = [
+  Scheme { order: :sequential },
+  Scheme { order: :backward },
+  Scheme { order: :pairwise(:topdown) },
+]
 
 pub fn to_hardware(format: Format, x: Float) -> F64 {
   if format == :f32 { F32.from_bits(u32(x.bits)) } else { F64.from_bits(x.bits) }

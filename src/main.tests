@@ -530,21 +530,20 @@ test "the closest are counted over a machine's own runs, and a miss has its run'
 
 test "different results for the same inputs have no fixed order" with scenarios {
   with_tool(() => {
-    write_terms("x", "0.1 0.2 0.3")
     write_terms("reversed", "0.3 0.2 0.1")
     write_file("y", "# again\n0x3fb999999999999a\n2e-1\n0x1.3333333333333p-2\n")
-    arguments = "--lanes 2 --threads 3 --top 0 x 0x3fe3333333333334 0x3fe3333333333334 reversed "
-      + "0x3fe3333333333333 0x3fe3333333333333 x 0x3fe3333333333334 0x3fe3333333333334 y "
-      + "0x3fe3333333333334 0x3fe3333333333333"
+    arguments = "--lanes 2 --threads 3 --top 0 tenths 0x3fe3333333333334 0x3fe3333333333334 "
+      + "reversed 0x3fe3333333333333 0x3fe3333333333333 "
+      + "tenths 0x3fe3333333333334 0x3fe3333333333334 y 0x3fe3333333333334 0x3fe3333333333333"
     expect run_command(arguments) == CommandResult {
       exit_code: 0,
       stdout: """
         4 runs of a sum in f64, replayed under 21 schemes.
 
           run  terms  match A  left  match B  left  file
-            1      3       19    19       19    19  x
+            1      3       19    19       19    19  tenths
             2      3       11    11       11    11  reversed
-            3      3       19    11       19    11  x
+            3      3       19    11       19    11  tenths
             4      3       19    11        2     0  y
 
         A, over 4 runs: 11 schemes match bit for bit. Any of them could have given it, so none is the certain cause.
@@ -682,8 +681,7 @@ test "each replay that's asked for says which machine it matches" with scenarios
 
 test "a replay can match both machines, and says so with --top 0" with scenarios {
   with_tool(() => {
-    write_terms("sum", "0.1 0.2 0.3")
-    arguments = "--top 0 sum 0x3fe3333333333333 0x3fe3333333333333"
+    arguments = "--top 0 tenths 0x3fe3333333333333 0x3fe3333333333333"
     expect explained("backward sequential", arguments) == """
 
         Replay of backward (as asked, which gives 0.59999999999999998)
@@ -853,18 +851,17 @@ test "one result that's printed two ways isn't blamed on threads" with scenarios
 
 test "the pair that's named is the first that printing can't explain" with scenarios {
   with_tool(() => {
-    write_terms("in", "0.1 0.2 0.3")
-    arguments =
-      "in 0.60000000000000009 0.6 in 0.6 0.6000000000000001 in 0.60000000000000020 0.000000"
+    arguments = "tenths 0.60000000000000009 0.6 tenths 0.6 0.6000000000000001 "
+      + "tenths 0.60000000000000020 0.000000"
     expect run_command(arguments) == CommandResult {
       exit_code: 0,
       stdout: """
         3 runs of a sum in f64, replayed under 24 schemes.
 
           run  terms  match A  left  match B  left  file
-            1      3       21    21        3     3  in
-            2      3        3     0       21     0  in
-            3      3        0     0        0     0  in
+            1      3       21    21        3     3  tenths
+            2      3        3     0       21     0  tenths
+            3      3        0     0        0     0  tenths
 
         Run 1: B has only 1 of 17 significant digits. If printing cut it short, these aren't the machine's bits.
         Run 2: A has only 1 of 17 significant digits. If printing cut it short, these aren't the machine's bits.
@@ -899,16 +896,15 @@ test "the pair that's named is the first that printing can't explain" with scena
 
 test "a short result still differs from one that's a unit of its last digit away" with scenarios {
   with_tool(() => {
-    write_terms("in", "0.1 0.2 0.3")
-    arguments = "in 0.6000000000000001 0x3fe3333333333334 in 0.59999999999999998 5"
+    arguments = "tenths 0.6000000000000001 0x3fe3333333333334 tenths 0.59999999999999998 5"
     expect run_command(arguments) == CommandResult {
       exit_code: 0,
       stdout: """
         2 runs of a sum in f64, replayed under 24 schemes.
 
           run  terms  match A  left  match B  left  file
-            1      3       21    21       21    21  in
-            2      3        3     0        0     0  in
+            1      3       21    21       21    21  tenths
+            2      3        3     0        0     0  tenths
 
         Run 1: A has only 16 of 17 significant digits. If printing cut it short, these aren't the machine's bits.
         Run 2: B has only 1 of 17 significant digits. If printing cut it short, these aren't the machine's bits.

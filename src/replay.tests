@@ -1,5 +1,5 @@
 import ./catalog { Known }
-import ./helpers { terms_of }
+import ./helpers { TermCount, terms_of }
 import ./scheme { Leftovers, Split }
 
 // Writes each sum as a formula. A sum is a position in the log, where 0 is the empty sum.
@@ -88,8 +88,6 @@ test "every scheme adds each term exactly once" (
 fn lane_count(order: Order) -> Int? {
   if order is :lanes(each) { each.count } else { none }
 }
-
-type TermCount = Int where 1 <= it <= 60
 
 test "given its counts, any scheme is tried, or one with those counts and the same additions" (
   count: TermCount,

@@ -4,38 +4,37 @@ import ./main { with_tool }
 
 test "a near miss and a NaN each get the nearest replay, and no caveat about luck" with scenarios {
   with_tool(() => {
-    expect run_command("--top 1 - 0x3fe3333333333336 nan", input: "0.1\n0.2\n0.3\n")
-      == CommandResult {
-        exit_code: 0,
-        stdout: """
-          A sum of 3 terms in f64, replayed under 24 schemes.
+    expect run_command("--top 1 tenths 0x3fe3333333333336 nan") == CommandResult {
+      exit_code: 0,
+      stdout: """
+        A sum of 3 terms in f64, replayed under 24 schemes.
 
-                         value                    bits                exact total - value
-            A            0.60000000000000031      0x3fe3333333333336  -3.053e-16
-            B            nan
-            exact total  0.600000000000000005551
+                       value                    bits                exact total - value
+          A            0.60000000000000031      0x3fe3333333333336  -3.053e-16
+          B            nan
+          exact total  0.600000000000000005551
 
-          A and B can't be compared, because of a NaN.
+        A and B can't be compared, because of a NaN.
 
-          A: no scheme matches. Check that the inputs are exactly the machine's, and try its own
-          --lanes and --threads. Threads that add their totals as they finish aren't replayed.
+        A: no scheme matches. Check that the inputs are exactly the machine's, and try its own
+        --lanes and --threads. Threads that add their totals as they finish aren't replayed.
 
-            Replay of sequential (not a match, but the nearest: 0.60000000000000009)
-            It lost -8.327e-17 against the exact total: -8.327e-17 in 2 rounded additions.
+          Replay of sequential (not a match, but the nearest: 0.60000000000000009)
+          It lost -8.327e-17 against the exact total: -8.327e-17 in 2 rounded additions.
 
-             lost most  by adding  to         which gave
-            -5.551e-17  term 3     terms 1-2  0.60000000000000009
+           lost most  by adding  to         which gave
+          -5.551e-17  term 3     terms 1-2  0.60000000000000009
 
-          B: no scheme matches, since a NaN's bits say nothing about the order of a sum.
+        B: no scheme matches, since a NaN's bits say nothing about the order of a sum.
 
-            Replay of sequential (not a match, but the nearest: 0.60000000000000009)
-            It lost -8.327e-17 against the exact total: -8.327e-17 in 2 rounded additions.
+          Replay of sequential (not a match, but the nearest: 0.60000000000000009)
+          It lost -8.327e-17 against the exact total: -8.327e-17 in 2 rounded additions.
 
-             lost most  by adding  to         which gave
-            -5.551e-17  term 3     terms 1-2  0.60000000000000009
+           lost most  by adding  to         which gave
+          -5.551e-17  term 3     terms 1-2  0.60000000000000009
 
-          """,
-      }
+        """,
+    }
   })
 }
 

@@ -1,5 +1,5 @@
 import ./catalog
-import ./helpers { from_hardware, terms_of }
+import ./helpers { TermCount, from_hardware, terms_of }
 
 // Adds with the processor's own floats.
 type Hardware { terms: read Terms, is_fused: Bool }
@@ -30,8 +30,6 @@ Hardware is Machine {
   }
 }
 
-type TermCount = Int where 1 <= it <= 40
-
 test "every scheme gives the bits that the processor does" (
   format: Format,
   seed: u32,
@@ -47,14 +45,7 @@ test "every scheme gives the bits that the processor does" (
   }
 }
 
-fn trials_of(input: Str) -> List<Trial> {
-  schemes = [
-    Scheme { order: :sequential },
-    Scheme { order: :backward },
-    Scheme { order: :pairwise(:topdown) },
-  ]
-  try_all(terms_of(:f64, input), schemes)
-}
+fn trials_of(input: Str) -> List<Trial> { try_all(terms_of(:f64, input), helpers.three_schemes) }
 
 fn match_names(input: Str, reported: F64) -> Text {
   matches = find_matches(:f64, trials_of(input), from_hardware(:f64, reported))

@@ -12,14 +12,7 @@ fn run(input: Str, a: F64?, b: F64? = none) -> Run {
   Run { file: "", terms: terms_of(:f64, input.replace(",", "\n")), a: reported(a), b: reported(b) }
 }
 
-fn weigh(take runs: List<Run>) -> Series {
-  schemes = [
-    Scheme { order: :sequential },
-    Scheme { order: :backward },
-    Scheme { order: :pairwise(:topdown) },
-  ]
-  Series(runs, schemes)
-}
+fn weigh(take runs: List<Run>) -> Series { Series(runs, helpers.three_schemes) }
 
 fn match_names(take runs: List<Run>, side: Side = :a) -> Text {
   weigh(runs).matches(side).map(scheme => scheme.name()).join(" ")
