@@ -1,8 +1,8 @@
 // Reads a float that's written in decimal, as a C hex float such as 0x1.8p3, or as its bits.
+import ./digits { Precision }
 import ./exact { Exact }
 import ./float { Float, Format }
 import ./show
-import ./total
 
 pub table Problem | message: Str {
   not_a_number    | "isn't a number"
@@ -11,10 +11,6 @@ pub table Problem | message: Str {
   wrong_bit_count | "needs 8 hex digits to be an f32's bits, or 16 to be an f64's, so check --type"
   not_finite      | "isn't finite, so the sum has no exact total"
 }
-
-// How much of a float was written. A `short` decimal has too few digits to be sure that it names
-// just one float, and the last of them counts units of 10^last_place.
-pub type Precision = full | short(digits: Size, last_place: Int) | decimal_zero
 
 // A machine's answer.
 pub data Reported { value: Float, precision: Precision }
@@ -37,45 +33,14 @@ pub fn read_input(format: Format, word: Str) -> Float {
   value
 }
 
-// Counts a decimal input's digits, from its first that isn't 0 to its last. A hex float or a
-// float's bits has none.
-pub fn input_digits(word: Str) -> Size {
-  var seen = 0, count = 0
-  for c in word.bytes {
-    if c.is_letter() { break }  // This starts the exponent, or is the x of 0x.
-    if c is '1'..='9' {
-      seen += 1
-      count = seen
-    } else if c == '0' and seen > 0 {
-      seen += 1
-    }
-  }
-
-  count
-}
-
 // Reads a machine's answer. A decimal that no float would be printed as is refused, since a match
 // with the nearest float would ignore the digits that differ.
 pub fn read_result(format: Format, word: Str) -> Reported {
   value = read(format, word)
   if is_hex(word) or not format.is_finite(value) { return Reported { value, precision: :full } }
 
-  digits = significant_digits(word)
-  if digits.is_empty() { return Reported { value, precision: :decimal_zero } }
-
-  printed = rounded_to(format.unpack(value), digits) else fail Problem.too_precise
-  count = unpadded_size(format, value, digits)
-  if count >= format.digits { return Reported { value, precision: :full } }
-  Reported { value, precision: :short(count, printed.exponent + 1 - count) }
-}
-
-// Counts a decimal's significant digits. Zeros at the end count only if they're the float's own,
-// since a printer may have put them in place of the digits that it cut.
-fn unpadded_size(format: Format, value: Float, significant: Str) -> Size {
-  digits = show.without_end_zeros(significant)
-  grains = total.grains_of(format.unpack(value))
-  own = show.leading_digits(grains, min(significant.size, format.digits), :half_even)
-  if own.digits == digits { significant.size } else { digits.size }
+  precision = digits.precision_of(format, value, word) catch _ { fail Problem.too_precise }
+  Reported { value, precision }
 }
 
 fn read(format: Format, word: Str) -> Float {
@@ -159,28 +124,4 @@ fn read_hex(format: Format, word: Str) -> Float {
   if not format.is_finite(value) { fail Problem.too_large }
   if lost != 0 { fail Problem.too_precise }
   format.with_sign(value, word.starts_with("-"))
-}
-
-// Returns a decimal's digits from its first that isn't 0.
-fn significant_digits(decimal: Str) -> Text {
-  var digits = ""
-  for c in decimal.bytes {
-    if c.is_letter() { break }
-    if c.is_digit() and (c != '0' or not digits.is_empty()) { digits.push(c) }
-  }
-
-  digits
-}
-
-// Returns the value, rounded to these digits, or none if it has others. Printers differ in how they
-// round the last digit, and some pad with zeros after it.
-fn rounded_to(value: Exact, significant: Str) -> show.Digits? {
-  digits = show.without_end_zeros(significant)
-  grains = total.grains_of(value)
-  for way in [Round.down, Round.up] {
-    rounded = show.leading_digits(grains, digits.size, way)
-    if rounded.digits == digits { return rounded }
-  }
-
-  none
 }

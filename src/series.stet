@@ -1,11 +1,10 @@
 // Weighs several runs of the same two machines together. A run is named by its index, from 0.
-import big
 import parallel
 import ./catalog { Shape }
-import ./exact { grain_exponent }
+import ./digits { is_below_last_digit }
 import ./float { Float, Format }
 import ./ideal
-import ./number { Precision, Reported }
+import ./number { Reported }
 import ./scheme { Scheme }
 import ./search { Trial }
 import ./terms { Terms }
@@ -176,17 +175,6 @@ spec fn may_be_one_float(format: Format, x: Reported, y: Reported) -> Bool {
     and (is_below_last_digit(gap, x.precision) or is_below_last_digit(gap, y.precision))
 }
 
-// Whether a gap, in grains, is less than one unit of a result's last significant digit.
-spec fn is_below_last_digit(gap: Int, precision: Precision) -> Bool {
-  one = big.power(2, -grain_exponent)
-  match precision {
-    :full => false
-    :short(_, place) if place >= 0 => gap < one * big.power(10, place)
-    :short(_, place) => gap * big.power(10, -place) < one
-    :decimal_zero => true
-  }
-}
-
 pub fn first_conflict(runs: [Run], side: Side) -> Conflict? {
   // The pair is a real one, so there's no scheme at all that gives both of its results.
   claim if result is some(pair) { is_conflict(runs, side, pair.earlier, pair.later) }
@@ -234,14 +222,5 @@ fn Run.conflicts_with(self, other: Run, side: Side) -> Bool {
   if not format.is_finite(mine.value) or not format.is_finite(theirs.value) { return true }
 
   gap = search.distance(format, mine.value, theirs.value)
-  not could_hide(mine.precision, gap) and not could_hide(theirs.precision, gap)
-}
-
-// Whether printing to this precision could account for a gap of this many grains.
-fn could_hide(precision: Precision, gap: big.Integer) -> Bool {
-  claim result == is_below_last_digit(gap.value(), precision)
-
-  :short(_, place) = precision else return precision is :decimal_zero
-  ten = big.Integer.from_int(10)
-  gap.mul(ten.pow(max(-place, 0))).compare(ten.pow(max(place, 0)).shl(-grain_exponent)) < 0
+  not mine.precision.could_hide(gap) and not theirs.precision.could_hide(gap)
 }

@@ -1,5 +1,6 @@
 // The calculation's inputs: a line with one number for each term of a sum, or with two factors for
 // each term of a dot product.
+import ./digits
 import ./exact { Exact }
 import ./float { Float, Format }
 import ./number
@@ -91,8 +92,10 @@ pub fn Terms.add_line(edit self, line: [u8]) {
     @addends.push(left)
   }
 
-  @most_digits = max(@most_digits, number.input_digits(first))
-  if second is some(word) { @most_digits = max(@most_digits, number.input_digits(word)) }
+  @most_digits = max(@most_digits, digits.count_in_input(first))
+  if second is some(word) {
+    @most_digits = max(@most_digits, digits.count_in_input(word))
+  }
 }
 
 // A # starts a comment only if it starts a word. Any other word that has one is refused here, since
