@@ -208,15 +208,28 @@ fn answer(options: Options, arguments: [system.Setting]) -> Text {
   }
 }
 
-// So that a result can be -inf, cli takes any word after the first FILE for an operand, unless it's
-// a known option. So this tries each word that has two dashes in first place, to get cli's refusal.
-fn first_mistyped_option(words: [Str]) -> cli.Error? {
-  var is_value = false
-  for word in words[..words.find("--") else words.size] {
-    is_option = word.starts_with("--") and not is_value
-    is_value = is_option and not word.has('=')  // Every option but --help takes a value.
-    if not is_option { continue }
+// Returns the words before any -- that start with two dashes, and aren't in the place of a value.
+fn option_words(words: [Str]) -> List<Str> {
+  end = words.find("--") else words.size
+  var options = List<Str>(), index = 0
+  while index < end {
+    word = words[index]
+    index += 1
+    if not word.starts_with("--") { continue }
 
+    // Every option but --help takes a value, which is the next word unless it's joined on by =.
+    options.push(word)
+    if not word.has('=') { index += 1 }
+  }
+
+  options
+}
+
+// Returns cli's refusal of the first option that's unknown, or has a value that it doesn't take, as
+// in --help=x. So that a result can be -inf, cli takes such a word for an operand once it has seen
+// a FILE. Each is therefore tried in first place.
+fn first_bad_option(words: [Str]) -> cli.Error? {
+  for word in option_words(words) {
     _ = cli.parse<Options>("whysum", [word, "FILE", "A", "B"]) catch e {
       if e.reason is :unknown_option | :unexpected_value { return e }
     }
@@ -225,17 +238,20 @@ fn first_mistyped_option(words: [Str]) -> cli.Error? {
   none
 }
 
+// A request for help wins over any refusal, since the help says how to mend the command. Next comes
+// a bad option, since cli's other complaints may only come from taking it for an operand.
 fn read_options(words: [Str]) -> Options {
   claim if succeeds {
     last cli.parse<Options> returned parsed and identical(result, parsed)
   }
 
-  mistyped = first_mistyped_option(words)
+  bad_option = first_bad_option(words)
   options = cli.parse<Options>("whysum", words) catch e {
-    fail if e.reason is :help { e } else { mistyped else e }
+    if e.reason is :help { fail e }
+    fail bad_option else e
   }
 
-  if mistyped is some(refusal) { fail refusal }
+  if bad_option is some(refusal) { fail refusal }
   options
 }
 
@@ -245,7 +261,8 @@ fn main() -> u8 {
     every answer returned text { io.printed() == text.bytes }
   }
 
-  // After cli.read, the limits would allow only the operands that are declared as files.
+  // The arguments are fetched here and parsed as plain words. If cli fetched them itself, the
+  // limits would allow only operands that are declared as files, and no FILE is (see `path_named`).
   arguments = Env.args()
   words = arguments.map(argument => argument[..])
   options = read_options(words) catch e { return cli.report(e) }
