@@ -76,41 +76,54 @@ pub spec fn Terms.total_before(self, end: Int) -> Int {
 }
 
 pub fn Terms.add_line(edit self, line: [u8]) {
-  text = without_comment(line).utf8() else fail BadLine.not_text
+  content = without_comment(line)
+  check_no_stray_hash(content)
+  text = content.utf8() else fail BadLine.not_text
   var words = text.words()
   first = words.next() else return
-  second = words.next()
+  second = words.next() else return @add_number(first)
   if words.next() is not none { fail BadLine.too_many_numbers }
-  if @count() > 0 and @is_dot_product() != (second is not none) { fail BadLine.mixed_counts }
-
-  left = read(@format, first)
-  if second is some(word) {
-    right = read(@format, word)
-    @factors.push(Factors { left, right })
-    @addends.push(@format.multiply(left, right).result)
-  } else {
-    @addends.push(left)
-  }
-
-  @most_digits = max(@most_digits, digits.count_in_input(first))
-  if second is some(word) {
-    @most_digits = max(@most_digits, digits.count_in_input(word))
-  }
+  @add_product(first, second)
 }
 
-// A # starts a comment only if it starts a word. Any other word that has one is refused here, since
-// what follows it could pass for too many numbers, as in "0.5# one half".
+fn Terms.add_number(edit self, word: Str) {
+  if @is_dot_product() { fail BadLine.mixed_counts }
+
+  @addends.push(read(@format, word))
+  @most_digits = max(@most_digits, digits.count_in_input(word))
+}
+
+fn Terms.add_product(edit self, first: Str, second: Str) {
+  if @count() > 0 and not @is_dot_product() { fail BadLine.mixed_counts }
+
+  (left, right) = (read(@format, first), read(@format, second))
+  @factors.push(Factors { left, right })
+  @addends.push(@format.multiply(left, right).result)
+  longer = max(digits.count_in_input(first), digits.count_in_input(second))
+  @most_digits = max(@most_digits, longer)
+}
+
+// A # starts a comment only if it starts a word.
 fn without_comment(line: [u8]) -> [u8] {
   // The line is only ever cut between words, and at a #.
-  claim if succeeds { result.is_prefix_of(line) }
-  claim if succeeds and result.size < line.size {
+  claim result.is_prefix_of(line)
+  claim if result.size < line.size {
     line[result.size] == '#' and (result.is_empty() or line[result.size - 1].is_space())
   }
 
-  at = line.find('#') else return line
-  if at == 0 or line[at - 1].is_space() { return line[..at] }
+  for at in line.find_or_end('#')..line.size {
+    if line[at] == '#' and (at == 0 or line[at - 1].is_space()) { return line[..at] }
+  }
 
-  word = line.words().first_where(each => each.has('#')) else panic("a # is in some word")
+  line
+}
+
+// Refuses a word that has a # inside it. This comes before the words are counted, since what
+// follows the # could pass for too many numbers, as in "0.5# one half".
+fn check_no_stray_hash(content: [u8]) {
+  if not content.has('#') { return }
+
+  word = content.words().first_where(each => each.has('#')) else panic("a # is in some word")
   fail BadLine.bad_number(word.utf8_lossy(), :not_a_number)
 }
 
