@@ -24,8 +24,9 @@ pub data Audit {
   left_out: ProofOnly<List<Loss>>,
 }
 
-// `overflows` is for the proof. It's how many of them made the value an infinity or a NaN.
-data Partial { value: Float, span: Span, overflows: ProofOnly<Count> }
+// A running total, and the terms that are in it. `overflows` is for the proof. If the value is an
+// infinity or a NaN, it's how many of the operations that led to it were logged as overflows.
+data Partial { value: Float, span: Span, overflows: ProofOnly<OverflowTally> }
 
 type Recorder { terms: read Terms, is_fused: Bool }
 
@@ -35,7 +36,7 @@ type Ledger {
   products: Total,
   worst: Worst,
   first_overflow: Overflow? = none,
-  overflows: ProofOnly<Count> = proof_only(Count { count: 0 }),
+  overflows: ProofOnly<OverflowTally> = proof_only(OverflowTally { count: 0 }),
   spilled: ProofOnly<Grains> = proof_only(Grains { count: 0 }),
 }
   claim @additions.worth() == @worst.offered.sum(each => each.lost.worth())
@@ -43,10 +44,10 @@ type Ledger {
   claim @first_overflow is not none or @spilled.count == 0
 
 spec data Grains { count: Int }
-spec data Count { count: Int }
+spec data OverflowTally { count: Int }
 
 fn Partial.of(value: Float, span: Span) -> Partial {
-  Partial { value, span, overflows: proof_only(Count { count: 0 }) }
+  Partial { value, span, overflows: proof_only(OverflowTally { count: 0 }) }
 }
 
 spec fn Partial.overflow_count(self, format: Format) -> Int {
@@ -77,7 +78,7 @@ Recorder is Machine {
     rounded = @terms.format.multiply_add(factors.left, factors.right, sum.value)
     spec answer = Grains { count: @worth(sum) + @terms.worth(index) }
     log.record_addition(@terms.format, sum.span, term, rounded, proof_only(answer))
-    spec overflows = Count { count: @overflows_behind(sum) + 1 }
+    spec overflows = OverflowTally { count: @overflows_behind(sum) + 1 }
     Partial {
       value: rounded.result,
       span: joined(sum.span, term),
@@ -89,7 +90,7 @@ Recorder is Machine {
     rounded = @terms.format.add(left.value, right.value)
     spec answer = Grains { count: @worth(left) + @worth(right) }
     log.record_addition(@terms.format, left.span, right.span, rounded, proof_only(answer))
-    spec overflows = Count { count: @overflows_behind(left) + @overflows_behind(right) + 1 }
+    spec overflows = OverflowTally { count: @overflows_behind(left) + @overflows_behind(right) + 1 }
     span = joined(left.span, right.span)
     Partial { value: rounded.result, span, overflows: proof_only(overflows) }
   }
@@ -152,7 +153,7 @@ fn Ledger.record_addition(
 
 fn Ledger.record_overflow(edit self, place: Overflow, spilled: ProofOnly<Grains>) {
   if @first_overflow is none { @first_overflow = place }
-  @overflows = proof_only(Count { count: @overflows.count + 1 })
+  @overflows = proof_only(OverflowTally { count: @overflows.count + 1 })
   @spilled = proof_only(Grains { count: @spilled.count + spilled.count })
 }
 

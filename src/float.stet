@@ -266,6 +266,12 @@ pub inline fn Format.quick_multiply_add(self, a: Float, b: Float, total: Float) 
   b_field = @exponent_field(b)
   if a_field > 0 and b_field > 0 and @exponent_field(total) > 0 and @is_finite(total) {
     magnitude = @top_of_product(a, b)
+
+    // The shift is how many places the magnitude's last bit lies below the total's. A normal
+    // float's last bit has the exponent e = unit_exponent + field - 1. The two mantissas were
+    // shifted left by 124 - 2 × fraction_bits between them, and 64 bits of their product were
+    // dropped. So the shift is e(total) - (e(a) + e(b) + 2 × fraction_bits - 60), which comes to
+    // this.
     shift = @exponent_field(total) - a_field - b_field + 61 - 2 * @fraction_bits - @unit_exponent
     if 1 < shift < 63 {
       is_opposed = @is_negative(Float { bits: a.bits ^ b.bits ^ total.bits })
