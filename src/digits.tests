@@ -35,6 +35,7 @@ test "zeros at the end count as digits just when they're the float's own" {
     is none
   expect read_result(:f64, each("0.10000000000000000", "100000000000000000000000")).few_digits()
     == 1
+  expect read_result(:f64, "7.1688879379971500").few_digits() is none
   expect read_result(:f32, "0.123456700").few_digits() == 7
   expect read_result(:f64, each("0", "-0.000000", "0.00000000000000000000")).few_digits() == 0
 }

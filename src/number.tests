@@ -14,6 +14,7 @@ test "decimals, Fortran exponents, hex floats and bits" {
 
 test "an f32 is rounded once, and not by way of an f64" {
   expect read_input(:f32, "1.00000005960464477539062500001").bits == 0x3f800001
+  expect read_input(:f32, "1.0000000596046448").bits == 0x3f800001
 }
 
 test "what isn't a finite float is refused, with the reason" {

@@ -112,6 +112,7 @@ test "--explain refuses a scheme that wasn't tried" with scenarios {
     write_file("long", "1\n".repeat(20))
     (runs, name) = each(
       ("tenths 1 2", "sequential+fma"),
+      ("tenths 1 2 --threads 3", "threads3-floor-serial/sequential"),  // It's the same as even.
       ("tenths none 0.6 long 20 20", "lanes64-serial-scalar"),
     )
     expect run_command("{runs} --explain {name}")

@@ -34,6 +34,12 @@ expect_text err 'no such file or folder'
 expect_exit 0 "$PROGRAM" --help
 expect_text out usage
 
+# README.md's first example.
+printf '1e8 1.1\n0.3 0.7\n-1e8 1.1\n0.1 0.9\n' > dot
+expect_exit 0 "$PROGRAM" - 0.29999999344348910 0.29999999946286610 --top 2 < dot
+expect_text out 'Replay of sequential (the first match, only as an example)'
+expect_text out '  sequential+fma  pairwise-blocked+fma'
+
 # README.md's example of matches by luck, with an x87 total, and threads' totals in two orders.
 for n in 100 500 1000 3000; do
   seq $n | awk '{ printf "%.17g\n", ($1 % 7 - 3) / $1 }' > n$n
