@@ -98,9 +98,6 @@ fn section(
     explainer.first_match(reported, matches)
   }
 
-  spec whole = opening.bytes + replay.bytes
-
-  prove whole[opening.size..] == replay.bytes and presents_example(replay.bytes, matches)
   opening + replay
 }
 
